@@ -1,0 +1,22 @@
+# Notes
+
+## Open questions
+SPEC.md is a brief, so these were decided without the owner.
+
+- **Which rules can a designer write?** They set the numbers (die, hit rolls, armor, fleeing, terrain)
+  in one fixed order of play. There's no scripting, and no rerolls or critical hits.
+- **What is a stalemate?** A battle that can never end, or that's still on after the designer's last
+  round. A battle that the server had no time to finish is unresolved, and never a stalemate.
+- **Does an enemy's retreat count toward a target chance?** Yes: the target is the chance of holding
+  the field.
+- **Who may ask?** Anyone who can reach the port. There's no sign-in, so it belongs on the designer's
+  machine or the studio's network.
+
+## Rules that must always hold
+1. The chances add up to exactly one hundred percent, and none is negative.
+2. The odds are the ones that my dice rules give. What the server didn't finish working out is shown
+   as unresolved, and never as a victory, a retreat or a stalemate.
+3. The same question always gets the same answer.
+4. If the rules favor neither side, swapping the armies swaps their odds, to the last digit.
+5. If I'm told that some reinforcements reach my target, they do, and no fewer would.
+6. No datagram can stop the server or keep it working without end.
