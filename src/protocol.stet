@@ -1,0 +1,54 @@
+// Turns one datagram into its reply. Each is a JSON object.
+import json { Json }
+import ./battle { Force, Rules }
+
+// A sender's address can be forged, so a large reply to a small datagram could flood a stranger.
+const max_amplification = 4
+const max_message_size = 300
+
+data Question is Json {
+  id: Int?,  // The reply repeats this, since replies can arrive in any order.
+  attacker: Force,
+  defender: Force,
+  rules: Rules = Rules {},
+}
+
+data Answer is Json { id: Int?, attackers: Int, defenders: Int }
+
+type ErrorCode = bad_question
+data Refusal is Json { id: Int?, error: ErrorCode, message: Text }
+
+// Returns none for a datagram that should get no reply.
+pub fn reply_to(datagram: [u8]) -> Text? uses nothing {
+  claim if result is some(reply) { reply.size <= max_amplification * datagram.size }
+
+  reply = try reply_of_any_size(datagram)
+  if reply.size <= max_amplification * datagram.size { reply } else { none }
+}
+
+fn reply_of_any_size(datagram: [u8]) -> Text? {
+  if not datagram.trim_start().starts_with("\{") { return none }  // It's some other protocol.
+  document = json.parse(datagram) catch e { return refuse(none, e) }
+
+  // Two servers that refused each other's refusals would never stop.
+  if document.at("error").has_value() { return none }
+
+  question = json.decode_strict<Question>(datagram) catch e {
+    return refuse(document.at("id").as_int(), e)
+  }
+
+  json.encode(answer(question))
+}
+
+fn answer(question: Question) -> Answer {
+  Answer {
+    id: question.id,
+    attackers: question.attacker.size(),
+    defenders: question.defender.size(),
+  }
+}
+
+fn refuse(id: Int?, error: json.Error) -> Text {
+  message = error.public_message()
+  json.encode(Refusal { id, error: :bad_question, message: message.first_bytes(max_message_size) })
+}

@@ -1,0 +1,44 @@
+const duel = """
+  \{"id":7,"attacker":\{"units":[\{"name":"orc","count":1,"hit_on":4}]},
+  "defender":\{"units":[\{"name":"elf","count":1,"hit_on":4}]}}
+  """
+
+fn reply(question: Str) -> Text { reply_to(question) else panic("there's no reply") }
+
+// Returns the message that the duel is refused with, after a change to its text.
+fn complaint(part: Str, replacement: Str) -> Text {
+  refusal = json.decode_strict<Refusal>(reply(duel.replace(part, replacement)))
+  expect refusal.error == :bad_question and refusal.id == 7
+  refusal.message
+}
+
+test "a question is answered" { expect reply(duel) == `{"id":7,"attackers":1,"defenders":1}` }
+
+test "a bad question is told what's wrong, and where" {
+  expect complaint(`"count":1`, `"count":-1`) == `"attacker.units[0].count": must be 0 to 100`
+}
+
+test "a force that's too large is refused" {
+  expect complaint(`"count":1`, `"count":51,"health":2`)
+    == `"attacker": can't have more than 100 health in all`
+}
+
+test "a misspelled rule is refused, and not ignored" {
+  expect complaint(`"count":1`, `"count":1,"armour":2`)
+    == `"attacker.units[0].armour": line 1: armour isn't allowed here. Did you mean armor?`
+}
+
+test "broken JSON is refused" {
+  expect reply(duel[..40]).starts_with(`{"error":"bad_question"`)
+}
+
+test "other protocols and refusals get no reply" {
+  expect reply_to(each("", "hello", "[1, 2]", "\0\0\0\0")) is none
+  expect reply_to(reply(duel[..40])) is none
+}
+
+test "a damaged question gets JSON or nothing" (at: u8, byte: u8) {
+  var datagram = copy duel.bytes
+  datagram[Int(at) % datagram.size] = byte
+  if reply_to(datagram) is some(text) { _ = json.parse(text) }
+}
