@@ -12,6 +12,8 @@ pub type Dice = Int where 0 <= it <= 10
 pub type Faces = Int where 2 <= it <= 100
 pub type Roll = Int where 1 <= it <= 100
 pub type Rating = Int where 0 <= it <= 100
+pub type Rounds = Int where it >= 1
+pub type Bonus = Int where -100 <= it <= 100
 
 // One kind of unit, and how many of them a force has.
 pub data Kind is Json {
@@ -32,6 +34,36 @@ pub data Force is Json { units: List<Kind> }
 
 pub fn Force.size(self) -> Int { @units.sum(kind => kind.count) }
 
-pub data Rules is Json { die: Faces = 6 }
+pub fn Force.health(self) -> Int { @units.sum(kind => kind.count * kind.health) }
 
-pub data Battle { attacker: Force, defender: Force, rules: Rules = Rules {} }
+pub fn Force.dice(self) -> Int { @units.sum(kind => kind.count * kind.dice) }
+
+// How many units are left after this many wounds. A wounded unit fights on at full strength.
+pub fn Force.survivors(self, wounds: Int) -> Int {
+  var left = @size(), unassigned = wounds
+  for kind in @units {
+    taken = min(unassigned, kind.count * kind.health)
+    left -= taken / kind.health
+    unassigned -= taken
+  }
+
+  left
+}
+
+// What the terrain adds to one side's hit rolls and armor.
+pub data Ground is Json { hit: Bonus = 0, armor: Bonus = 0 }
+
+pub data Terrain is Json { attacker: Ground = Ground {}, defender: Ground = Ground {} }
+
+// A force, and the ground that it stands on.
+pub data Army { force: Force, ground: Ground = Ground {} }
+
+pub data Rules is Json {
+  die: Faces = 6,
+  max_rounds: Rounds? = none,  // A battle that's still on after this round is a stalemate.
+}
+
+pub data Battle { attacker: Army, defender: Army, rules: Rules = Rules {} }
+
+// Counts the faces of a die that show `number` or less.
+pub fn faces_up_to(die: Faces, number: Int) -> Int { number.clamp(0, die) }

@@ -1,0 +1,167 @@
+// Carries a battle's probability through one round after another, until all of it has ended.
+//
+// Wounds always go to the unit in front, so the two sides' totals of wounds are the whole state of
+// a battle. A grid holds the probability of each such position.
+import ./battle { Army, Battle, Faces }
+import ./mass { Mass, Splitter, certain }
+import ./tally { Outcome, Tally }
+import ./volley { Volley, Volleys }
+
+// An army, with what can be worked out before the first round.
+type Fighter {
+  health: Int,
+  survivors: List<Int>,  // For each number of wounds.
+  volleys: Volleys,
+}
+
+fn Fighter.new(die: Faces, army: Army, enemy: Army) -> Fighter {
+  health = army.force.health()
+  Fighter {
+    health,
+    survivors: List.filled_by(health + 1, wounds => army.force.survivors(wounds)),
+    volleys: Volleys(die, army, enemy),
+  }
+}
+
+fn Fighter.volley(self, own_wounds: Int, enemy_wounds: Int) -> read Volley {
+  @volleys.get(@survivors[own_wounds], enemy_wounds)
+}
+
+// How many wounds each side has taken.
+data Position { attacker: Int, defender: Int }
+
+type Field { attacker: Fighter, defender: Fighter }
+
+fn Field.new(battle: Battle) -> Field {
+  Field {
+    attacker: Fighter(battle.rules.die, battle.attacker, battle.defender),
+    defender: Fighter(battle.rules.die, battle.defender, battle.attacker),
+  }
+}
+
+// The grid has a row for each number of wounds on the defender.
+fn Field.row_size(self) -> Int { @attacker.health + 1 }
+
+fn Field.empty_grid(self) -> List<Mass> {
+  claim result.sum() == 0
+
+  List<Mass>.filled(@row_size() * (@defender.health + 1), 0)
+}
+
+fn Field.position(self, cell: Int) -> Position {
+  Position { attacker: cell % @row_size(), defender: cell / @row_size() }
+}
+
+// Shares out `mass` among the cells from `start` on, by the number of wounds that the volley deals.
+fn spread(mass: Mass, volley: Volley, edit grid: List<Mass>, start: Int) {
+  claim grid.sum() == (old grid).sum() + mass
+
+  var splitter = Splitter(mass)
+  for dealt, chance in volley.exactly {
+    invariant splitter.whole == mass and splitter.chances == volley.exactly[..dealt].sum()
+    invariant grid.sum() == (old grid).sum() + splitter.given
+
+    grid[start + dealt] += splitter.part(chance)
+  }
+}
+
+// Rolls both sides' dice from one position, into the next round's grid. Returns the work it took.
+fn Field.exchange(self, at: Position, mass: Mass, edit next: List<Mass>) -> Int {
+  claim next.sum() == (old next).sum() + mass
+
+  attack = @attacker.volley(at.attacker, at.defender)
+  var splitter = Splitter(mass), work = attack.exactly.size
+  for dealt, chance in attack.exactly {
+    invariant splitter.whole == mass and splitter.chances == attack.exactly[..dealt].sum()
+    invariant next.sum() == (old next).sum() + splitter.given
+
+    part = splitter.part(chance)
+    if part == 0 { continue }
+    defense = @defender.volley(at.defender, at.attacker)
+    spread(part, defense, edit next, (at.defender + dealt) * @row_size() + at.attacker)
+    work += defense.exactly.size
+  }
+
+  work
+}
+
+fn Field.destruction(self, at: Position) -> Outcome? {
+  match (at.attacker == @attacker.health, at.defender == @defender.health) {
+    (true, true) => :both_destroyed
+    (false, true) => :attacker_victory
+    (true, false) => :defender_victory
+    (false, false) => none
+  }
+}
+
+// Whether no later round could change anything.
+fn Field.is_deadlocked(self, at: Position) -> Bool {
+  @attacker.volley(at.attacker, at.defender).is_harmless()
+    and @defender.volley(at.defender, at.attacker).is_harmless()
+}
+
+// Tallies the part of `mass` that ends at this position after a round, and returns the rest.
+fn Field.settle(self, at: Position, mass: Mass, is_last_round: Bool, edit tally: Tally) -> Mass {
+  claim tally.total() + result == (old tally).total() + mass
+
+  if @destruction(at) is some(outcome) {
+    tally.add(outcome, mass)
+    return 0
+  }
+
+  if is_last_round or @is_deadlocked(at) {
+    tally.add(:stalemate, mass)
+    return 0
+  }
+
+  mass
+}
+
+// Plays a round from every position in the grid. Returns the work it took.
+fn Field.play_round(self, edit grid: List<Mass>, is_last_round: Bool, edit tally: Tally) -> Int {
+  claim tally.total() + grid.sum() == (old tally).total() + (old grid).sum()
+
+  var next = @empty_grid(), work = grid.size
+  for cell, mass in grid {
+    invariant next.sum() == grid[..cell].sum()
+
+    if mass > 0 { work += @exchange(@position(cell), mass, edit next) }
+  }
+
+  for cell in 0..next.size {
+    invariant tally.total() + next.sum() == (old tally).total() + grid.sum()
+
+    if next[cell] > 0 {
+      next[cell] = @settle(@position(cell), next[cell], is_last_round, edit tally)
+    }
+  }
+
+  grid = next
+  work
+}
+
+// `work` counts steps and not time, so it's the same on every run.
+pub data Fought { tally: Tally, work: Int }
+
+// Plays whole rounds until the battle has surely ended, or its work has reached `work_limit`.
+pub fn fight(battle: Battle, work_limit: Int) -> Fought {
+  claim result.tally.total() == certain
+
+  field = Field(battle)
+  var grid = field.empty_grid(), tally = Tally(), round = 0, work = 0
+  grid[0] = certain
+  while work < work_limit and grid.any(mass => mass > 0) {
+    invariant tally.total() + grid.sum() == certain
+
+    round += 1
+    work += field.play_round(edit grid, round == battle.rules.max_rounds, edit tally)
+  }
+
+  for cell, mass in grid {
+    invariant tally.total() + grid[cell..].sum() == certain
+
+    tally.add(:unresolved, mass)
+  }
+
+  Fought { tally, work }
+}

@@ -1,0 +1,66 @@
+import ./battle { Kind, Rules }
+import ./samples { orc, plenty_of_work, troll, versus }
+
+// Checks each outcome's chance against a fraction that was worked out by hand. An outcome that
+// isn't listed has to be impossible.
+fn expect_shares(
+  battle: Battle,
+  out_of: Int,
+  shares: [(Outcome, Int)],
+  work_limit: Int = plenty_of_work,
+) {
+  tally = fight(battle, work_limit).tally
+  for outcome in Outcome.all {
+    if shares.first_where(share => share.0 == outcome) is some((_, ways)) {
+      expect (tally.get(outcome) - mass.ratio(ways, out_of)).abs() < 1000
+    } else {
+      expect tally.get(outcome) == 0
+    }
+  }
+}
+
+test "an even duel ends three ways" {
+  expect_shares(versus(orc, orc), 3, [
+    (:attacker_victory, 1),
+    (:defender_victory, 1),
+    (:both_destroyed, 1),
+  ])
+}
+
+test "two against one" {
+  // The pair wins outright 6 times in 7, and otherwise is left with an even duel.
+  expect_shares(versus(Kind { ..orc, count: 2 }, orc), 21, [
+    (:attacker_victory, 19),
+    (:defender_victory, 1),
+    (:both_destroyed, 1),
+  ])
+}
+
+test "a battle that outlasts the last round is a stalemate" {
+  expect_shares(versus(orc, orc, Rules { max_rounds: 2 }), 16, [
+    (:attacker_victory, 5),
+    (:defender_victory, 5),
+    (:both_destroyed, 5),
+    (:stalemate, 1),
+  ])
+}
+
+test "armies that can't hurt each other are in a stalemate at once" {
+  statue = Kind { ..troll, armor: 6 }
+  expect_shares(versus(statue, statue), 1, [(:stalemate, 1)], work_limit: 1)
+}
+
+test "what's left at the work limit is unresolved" {
+  expect_shares(
+    versus(orc, orc),
+    4,
+    [(:attacker_victory, 1), (:defender_victory, 1), (:both_destroyed, 1), (:unresolved, 1)],
+    work_limit: 1,
+  )
+}
+
+test "a force with no units has already lost" {
+  nobody = Kind { ..orc, count: 0 }
+  expect_shares(versus(nobody, orc), 1, [(:defender_victory, 1)])
+  expect_shares(versus(nobody, nobody), 1, [(:both_destroyed, 1)])
+}

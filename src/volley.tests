@@ -1,0 +1,57 @@
+import ./battle { Ground }
+import ./samples { army }
+
+const orc = Kind { name: "orc", count: 1, hit_on: 3 }  // It hits half the time, on a die of four.
+const troll = Kind { name: "troll", count: 1, hit_on: 3, health: 5 }
+
+// The chance of each number of wounds in the first round, in sixteenths.
+fn first_volley(shooter: Army, target: Army) -> List<Int> {
+  sixteenths(Volleys(4, shooter, target).get(shooter.force.size(), 0))
+}
+
+fn sixteenths(volley: Volley) -> List<Int> {
+  expect volley.exactly.all(chance => chance % ratio(1, 16) == 0)
+  volley.exactly.map(chance => chance / ratio(1, 16))
+}
+
+test "every unit rolls all of its dice" {
+  expect first_volley(army([Kind { ..orc, count: 2, dice: 2 }]), army([troll])) == [1, 4, 6, 4, 1]
+}
+
+test "wounds beyond the target's health are wasted" {
+  expect first_volley(army([Kind { ..orc, count: 4 }]), army([orc])) == [1, 15]
+}
+
+test "armor blocks hits, less what is pierced" {
+  armored = army([Kind { ..troll, armor: 3 }])
+  expect first_volley(army([orc]), armored) == [14, 2]
+  expect first_volley(army([Kind { ..orc, pierce: 2 }]), armored) == [10, 6]
+  expect first_volley(army([Kind { ..orc, pierce: 9 }]), armored) == [8, 8]
+}
+
+test "a hit meets the armor of whichever unit is in front by then" {
+  target = army([orc, Kind { ..troll, armor: 2 }])
+  expect first_volley(army([Kind { ..orc, count: 2 }]), target) == [4, 10, 2]
+}
+
+test "the rear unit rolls first" {
+  lancer = Kind { ..orc, hit_on: 1, pierce: 4 }
+  sure_orc = Kind { ..orc, hit_on: 1 }
+  target = army([Kind { ..orc, armor: 4 }, orc])
+  expect first_volley(army([sure_orc, lancer]), target) == [0, 0, 16]
+  expect first_volley(army([lancer, sure_orc]), target) == [0, 16]
+}
+
+test "the front units stop rolling first" {
+  volleys = Volleys(4, army([orc, Kind { ..orc, hit_on: 4 }]), army([troll]))
+  expect sixteenths(volleys.get(survivors: 1, target_wounds: 0)) == [12, 4]
+  expect volleys.get(survivors: 0, target_wounds: 0).is_harmless()
+}
+
+test "terrain changes hit rolls and armor, and can make a wound certain or impossible" {
+  expect first_volley(army([orc], Ground { hit: -1 }), army([troll])) == [12, 4]
+  expect first_volley(army([orc], Ground { hit: 9 }), army([troll])) == [0, 16]
+  expect first_volley(army([orc], Ground { hit: -2 }), army([troll])) == [16]
+  expect first_volley(army([orc]), army([troll], Ground { armor: 2 })) == [12, 4]
+  expect first_volley(army([orc]), army([troll], Ground { armor: 4 })) == [16]
+}
