@@ -1,19 +1,34 @@
 // Turns one datagram into its reply. Each is a JSON object.
 import json { Json }
-import ./battle { Force, Rules }
+import ./battle { Army, Battle, Force, Rules, Terrain }
+import ./chances { Chances }
+import ./rounds
 
 // A sender's address can be forged, so a large reply to a small datagram could flood a stranger.
 const max_amplification = 4
 const max_message_size = 300
 
+const max_work = 20_000_000
+type WorkLimit = Int where 1 <= it <= max_work
+
 data Question is Json {
   id: Int?,  // The reply repeats this, since replies can arrive in any order.
   attacker: Force,
   defender: Force,
+  terrain: Terrain = Terrain {},
   rules: Rules = Rules {},
+  work_limit: WorkLimit = max_work,
 }
 
-data Answer is Json { id: Int?, attackers: Int, defenders: Int }
+fn Question.battle(self) -> Battle {
+  Battle {
+    attacker: Army { force: @attacker, ground: @terrain.attacker },
+    defender: Army { force: @defender, ground: @terrain.defender },
+    rules: @rules,
+  }
+}
+
+data Answer is Json { id: Int?, chances: Chances }
 
 type ErrorCode = bad_question
 data Refusal is Json { id: Int?, error: ErrorCode, message: Text }
@@ -41,11 +56,8 @@ fn reply_of_any_size(datagram: [u8]) -> Text? {
 }
 
 fn answer(question: Question) -> Answer {
-  Answer {
-    id: question.id,
-    attackers: question.attacker.size(),
-    defenders: question.defender.size(),
-  }
+  fought = rounds.fight(question.battle(), question.work_limit)
+  Answer { id: question.id, chances: Chances.of(fought.tally) }
 }
 
 fn refuse(id: Int?, error: json.Error) -> Text {

@@ -12,7 +12,28 @@ fn complaint(part: Str, replacement: Str) -> Text {
   refusal.message
 }
 
-test "a question is answered" { expect reply(duel) == `{"id":7,"attackers":1,"defenders":1}` }
+test "a question is answered" {
+  expect reply(duel)
+    == `{"id":7,"chances":{"attacker_victory":33.333333,"defender_victory":33.333333,`
+      + `"both_destroyed":33.333334,"stalemate":0.000000,"unresolved":0.000000}}`
+}
+
+// Returns the answer to the duel with more members.
+fn duel_with(members: Str) -> Answer {
+  json.decode_strict<Answer>(reply(duel.replace(`"id":7`, members)))
+}
+
+test "each side gets its own terrain" {
+  expect duel_with(`"terrain":{"attacker":{"hit":-3}}`).chances.defender_victory == 100
+  expect duel_with(`"terrain":{"defender":{"armor":6}}`).chances.defender_victory == 100
+}
+
+test "the last round makes a stalemate, and the work limit doesn't" {
+  stalled = duel_with(`"rules":{"max_rounds":1}`).chances
+  expect stalled.stalemate == 25 and stalled.unresolved == 0
+  cut_short = duel_with(`"work_limit":1`).chances
+  expect cut_short.stalemate == 0 and cut_short.unresolved == 25
+}
 
 test "a bad question is told what's wrong, and where" {
   expect complaint(`"count":1`, `"count":-1`) == `"attacker.units[0].count": must be 0 to 100`

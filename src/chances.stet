@@ -1,0 +1,53 @@
+// Rounds a tally to the percentages that are reported.
+import decimal
+import json { Json }
+import ./tally { Tally }
+
+pub type Points = Decimal(6)
+pub type Percent = Points where 0 <= it <= 100
+
+pub type Chances {
+  pub readonly attacker_victory: Percent,
+  pub readonly defender_victory: Percent,
+  pub readonly both_destroyed: Percent,
+  pub readonly stalemate: Percent,
+  pub readonly unresolved: Percent,
+}
+  claim @attacker_victory + @defender_victory + @both_destroyed + @stalemate + @unresolved == 100
+
+pub Chances is Json
+
+// Evenly matched sides have to show the same number, which they couldn't if they had an odd number
+// of millionths to share. So a pair of mirrored outcomes is first rounded as one, in steps of two.
+const step = 2
+const steps_in_all = 100_000_000 / step
+
+pub fn Chances.of(tally: Tally) -> Chances {
+  victories = (tally.get(:attacker_victory), tally.get(:defender_victory))
+  masses = [
+    victories.0 + victories.1,
+    tally.get(:both_destroyed),
+    tally.get(:stalemate),
+    tally.get(:unresolved),
+  ]
+  steps = decimal.split_by_weights(steps_in_all, masses) else panic("a tally isn't empty")
+  (attacker_victory, defender_victory) = split_pair(steps[0], victories.0, victories.1)
+  Chances {
+    attacker_victory,
+    defender_victory,
+    both_destroyed: percent(steps[1]),
+    stalemate: percent(steps[2]),
+    unresolved: percent(steps[3]),
+  }
+}
+
+fn percent(steps: Int) -> Percent { Points.units(steps * step) }
+
+fn split_pair(steps: Int, first_mass: Int, second_mass: Int) -> (Percent, Percent) {
+  claim result.0.units + result.1.units == steps * step
+
+  if steps == 0 { return (0, 0) }
+  first = percent(steps).mul_div(first_mass, first_mass + second_mass, :half_even)
+    else panic("only a possible outcome is given steps")
+  (first, percent(steps) - first)
+}

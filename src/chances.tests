@@ -1,0 +1,54 @@
+import ./mass { certain }
+import ./tally { Outcome }
+
+fn Chances.get(self, outcome: Outcome) -> Percent {
+  match outcome {
+    :attacker_victory => @attacker_victory
+    :defender_victory => @defender_victory
+    :both_destroyed => @both_destroyed
+    :stalemate => @stalemate
+    :unresolved => @unresolved
+  }
+}
+
+// Shares out certainty by these weights. What they leave goes to `rest`.
+fn tally_of(weights: [(Outcome, u16)], rest: Outcome) -> Tally {
+  total = weights.sum(weight => Int(weight.1)) + 1
+  var tally = Tally(), left = certain
+  for (outcome, weight) in weights {
+    part = mass.ratio(weight, total)
+    tally.add(outcome, part)
+    left -= part
+  }
+
+  tally.add(rest, left)
+  tally
+}
+
+test "a round number stays round" {
+  chances = Chances.of(tally_of([(:attacker_victory, 63)], rest: :stalemate))
+  expect chances.attacker_victory == 98.4375 and chances.stalemate == 1.5625
+}
+
+test "each chance is close, and an impossible one is zero" (
+  weights: [(Outcome, u16)],
+  rest: Outcome,
+) {
+  tally = tally_of(weights, rest)
+  chances = Chances.of(tally)
+  for outcome in Outcome.all {
+    exact = 100.0 * F64(tally.get(outcome)) / F64(certain)
+    expect (F64(chances.get(outcome).units) / 1e6 - exact).abs() < 0.0000025
+    if tally.get(outcome) == 0 { expect chances.get(outcome) == 0 }
+  }
+}
+
+test "equal masses show equal chances" (victory: u16, stalemate: u16) {
+  weights = [
+    (Outcome.attacker_victory, victory),
+    (Outcome.defender_victory, victory),
+    (Outcome.stalemate, stalemate),
+  ]
+  chances = Chances.of(tally_of(weights, rest: :both_destroyed))
+  expect chances.attacker_victory == chances.defender_victory
+}
