@@ -12,6 +12,7 @@ pub type Dice = Int where 0 <= it <= 10
 pub type Faces = Int where 2 <= it <= 100
 pub type Roll = Int where 1 <= it <= 100
 pub type Rating = Int where 0 <= it <= 100
+pub type LossPercent = Int where 0 <= it <= 100
 pub type Rounds = Int where it >= 1
 pub type Bonus = Int where -100 <= it <= 100
 
@@ -26,8 +27,12 @@ pub data Kind is Json {
   pierce: Rating = 0,  // How much of the target's armor this unit ignores.
 }
 
+// Once a force has lost `at_losses` percent of its units, it rolls a die after every round, and
+// flees if that's above its morale. By default it fights to the death.
+pub data Flee is Json { at_losses: LossPercent, morale: Rating = 0 }
+
 // The kinds are listed from front to back, and wounds always go to the unit in front.
-pub data Force is Json { units: List<Kind> }
+pub data Force is Json { units: List<Kind>, flee: Flee = Flee { at_losses: 100 } }
   where 1 <= units.size <= max_kinds, "must list 1 to 12 kinds of unit",
     units.sum(kind => kind.count * kind.health) <= max_force_health,
     "can't have more than 100 health in all"
@@ -50,13 +55,21 @@ pub fn Force.survivors(self, wounds: Int) -> Int {
   left
 }
 
-// What the terrain adds to one side's hit rolls and armor.
-pub data Ground is Json { hit: Bonus = 0, armor: Bonus = 0 }
+// What the terrain adds to one side's hit rolls, armor and morale.
+pub data Ground is Json { hit: Bonus = 0, armor: Bonus = 0, morale: Bonus = 0 }
 
 pub data Terrain is Json { attacker: Ground = Ground {}, defender: Ground = Ground {} }
 
 // A force, and the ground that it stands on.
 pub data Army { force: Force, ground: Ground = Ground {} }
+
+// How many faces of the die keep the army on the field, after a round that leaves it these
+// survivors.
+pub fn Army.holding_faces(self, die: Faces, survivors: Int) -> Int {
+  size = @force.size()
+  if (size - survivors) * 100 < @force.flee.at_losses * size { return die }
+  faces_up_to(die, @force.flee.morale + @ground.morale)
+}
 
 pub data Rules is Json {
   die: Faces = 6,

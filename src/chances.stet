@@ -9,11 +9,22 @@ pub type Percent = Points where 0 <= it <= 100
 pub type Chances {
   pub readonly attacker_victory: Percent,
   pub readonly defender_victory: Percent,
+  pub readonly attacker_retreat: Percent,
+  pub readonly defender_retreat: Percent,
+  pub readonly both_retreat: Percent,
   pub readonly both_destroyed: Percent,
   pub readonly stalemate: Percent,
   pub readonly unresolved: Percent,
 }
-  claim @attacker_victory + @defender_victory + @both_destroyed + @stalemate + @unresolved == 100
+  claim @attacker_victory
+      + @defender_victory
+      + @attacker_retreat
+      + @defender_retreat
+      + @both_retreat
+      + @both_destroyed
+      + @stalemate
+      + @unresolved
+    == 100
 
 pub Chances is Json
 
@@ -24,20 +35,27 @@ const steps_in_all = 100_000_000 / step
 
 pub fn Chances.of(tally: Tally) -> Chances {
   victories = (tally.get(:attacker_victory), tally.get(:defender_victory))
+  retreats = (tally.get(:attacker_retreat), tally.get(:defender_retreat))
   masses = [
     victories.0 + victories.1,
+    retreats.0 + retreats.1,
+    tally.get(:both_retreat),
     tally.get(:both_destroyed),
     tally.get(:stalemate),
     tally.get(:unresolved),
   ]
   steps = decimal.split_by_weights(steps_in_all, masses) else panic("a tally isn't empty")
   (attacker_victory, defender_victory) = split_pair(steps[0], victories.0, victories.1)
+  (attacker_retreat, defender_retreat) = split_pair(steps[1], retreats.0, retreats.1)
   Chances {
     attacker_victory,
     defender_victory,
-    both_destroyed: percent(steps[1]),
-    stalemate: percent(steps[2]),
-    unresolved: percent(steps[3]),
+    attacker_retreat,
+    defender_retreat,
+    both_retreat: percent(steps[2]),
+    both_destroyed: percent(steps[3]),
+    stalemate: percent(steps[4]),
+    unresolved: percent(steps[5]),
   }
 }
 

@@ -5,6 +5,9 @@ fn Chances.get(self, outcome: Outcome) -> Percent {
   match outcome {
     :attacker_victory => @attacker_victory
     :defender_victory => @defender_victory
+    :attacker_retreat => @attacker_retreat
+    :defender_retreat => @defender_retreat
+    :both_retreat => @both_retreat
     :both_destroyed => @both_destroyed
     :stalemate => @stalemate
     :unresolved => @unresolved

@@ -15,6 +15,7 @@ fn complaint(part: Str, replacement: Str) -> Text {
 test "a question is answered" {
   expect reply(duel)
     == `{"id":7,"chances":{"attacker_victory":33.333333,"defender_victory":33.333333,`
+      + `"attacker_retreat":0.000000,"defender_retreat":0.000000,"both_retreat":0.000000,`
       + `"both_destroyed":33.333334,"stalemate":0.000000,"unresolved":0.000000}}`
 }
 

@@ -3,7 +3,7 @@
 // Wounds always go to the unit in front, so the two sides' totals of wounds are the whole state of
 // a battle. A grid holds the probability of each such position.
 import ./battle { Army, Battle, Faces }
-import ./mass { Mass, Splitter, certain }
+import ./mass { Mass, Splitter, certain, ratio, share }
 import ./tally { Outcome, Tally }
 import ./volley { Volley, Volleys }
 
@@ -11,20 +11,23 @@ import ./volley { Volley, Volleys }
 type Fighter {
   health: Int,
   survivors: List<Int>,  // For each number of wounds.
+  holding: List<Mass>,   // The chance of not fleeing after a round, for each number of wounds.
   volleys: Volleys,
 }
 
 fn Fighter.new(die: Faces, army: Army, enemy: Army) -> Fighter {
   health = army.force.health()
-  Fighter {
-    health,
-    survivors: List.filled_by(health + 1, wounds => army.force.survivors(wounds)),
-    volleys: Volleys(die, army, enemy),
-  }
+  survivors = List.filled_by(health + 1, wounds => army.force.survivors(wounds))
+  holding = survivors.map(left => ratio(army.holding_faces(die, left), die))
+  Fighter { health, survivors, holding, volleys: Volleys(die, army, enemy) }
 }
 
 fn Fighter.volley(self, own_wounds: Int, enemy_wounds: Int) -> read Volley {
   @volleys.get(@survivors[own_wounds], enemy_wounds)
+}
+
+fn Fighter.is_stuck(self, own_wounds: Int, enemy_wounds: Int) -> Bool {
+  @holding[own_wounds] == certain and @volley(own_wounds, enemy_wounds).is_harmless()
 }
 
 // How many wounds each side has taken.
@@ -96,8 +99,22 @@ fn Field.destruction(self, at: Position) -> Outcome? {
 
 // Whether no later round could change anything.
 fn Field.is_deadlocked(self, at: Position) -> Bool {
-  @attacker.volley(at.attacker, at.defender).is_harmless()
-    and @defender.volley(at.defender, at.attacker).is_harmless()
+  @attacker.is_stuck(at.attacker, at.defender) and @defender.is_stuck(at.defender, at.attacker)
+}
+
+// Tallies the part of `mass` in which either side flees, and returns the rest.
+fn Field.roll_to_flee(self, at: Position, mass: Mass, edit tally: Tally) -> Mass {
+  claim tally.total() + result == (old tally).total() + mass
+
+  // It's the part that stays that is rounded down, or the last specks of it would stay forever.
+  attacker_holds = share(mass, @attacker.holding[at.attacker])
+  attacker_flees = mass - attacker_holds
+  both_hold = share(attacker_holds, @defender.holding[at.defender])
+  only_attacker_flees = share(attacker_flees, @defender.holding[at.defender])
+  tally.add(:attacker_retreat, only_attacker_flees)
+  tally.add(:defender_retreat, attacker_holds - both_hold)
+  tally.add(:both_retreat, attacker_flees - only_attacker_flees)
+  both_hold
 }
 
 // Tallies the part of `mass` that ends at this position after a round, and returns the rest.
@@ -109,12 +126,13 @@ fn Field.settle(self, at: Position, mass: Mass, is_last_round: Bool, edit tally:
     return 0
   }
 
+  staying = @roll_to_flee(at, mass, edit tally)
   if is_last_round or @is_deadlocked(at) {
-    tally.add(:stalemate, mass)
+    tally.add(:stalemate, staying)
     return 0
   }
 
-  mass
+  staying
 }
 
 // Plays a round from every position in the grid. Returns the work it took.

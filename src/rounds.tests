@@ -1,4 +1,4 @@
-import ./battle { Kind, Rules }
+import ./battle { Flee, Kind, Rules }
 import ./samples { orc, plenty_of_work, troll, versus }
 
 // Checks each outcome's chance against a fraction that was worked out by hand. An outcome that
@@ -63,4 +63,40 @@ test "a force with no units has already lost" {
   nobody = Kind { ..orc, count: 0 }
   expect_shares(versus(nobody, orc), 1, [(:defender_victory, 1)])
   expect_shares(versus(nobody, nobody), 1, [(:both_destroyed, 1)])
+}
+
+test "a force flees once its losses reach its threshold, and not before" {
+  var battle =
+    versus(Kind { ..orc, hit_on: 1 }, Kind { ..orc, count: 4, dice: 0 }, Rules { max_rounds: 2 })
+  battle.defender.force.flee = Flee { at_losses: 50 }
+  expect_shares(battle, 1, [(:defender_retreat, 1)])
+  battle.defender.force.flee = Flee { at_losses: 51 }
+  expect_shares(battle, 1, [(:stalemate, 1)])
+}
+
+test "each side rolls against its own morale, which the terrain changes" {
+  peasant = Kind { ..orc, dice: 0 }
+  var battle = versus(peasant, peasant, Rules { max_rounds: 1 })
+  battle.attacker.force.flee = Flee { at_losses: 0, morale: 3 }
+  battle.defender.force.flee = Flee { at_losses: 0, morale: 3 }
+  battle.defender.ground.morale = 2
+  expect_shares(battle, 12, [
+    (:attacker_retreat, 5),
+    (:defender_retreat, 1),
+    (:both_retreat, 1),
+    (:stalemate, 5),
+  ])
+}
+
+test "there's no stalemate while a side may still flee" {
+  peasant = Kind { ..orc, dice: 0 }
+  var battle = versus(peasant, peasant)
+  battle.attacker.force.flee = Flee { at_losses: 0, morale: 5 }
+  expect_shares(battle, 1, [(:attacker_retreat, 1)])
+}
+
+test "nobody flees from an enemy that's been destroyed" {
+  var battle = versus(Kind { ..troll, hit_on: 1 }, orc)
+  battle.attacker.force.flee = Flee { at_losses: 0 }
+  expect_shares(battle, 1, [(:attacker_victory, 1)])
 }

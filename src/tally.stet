@@ -1,7 +1,15 @@
 // Where a battle's probability ends up.
 import ./mass { Mass }
 
-pub type Outcome = attacker_victory | defender_victory | both_destroyed | stalemate | unresolved
+pub type Outcome =
+  | attacker_victory
+  | defender_victory
+  | attacker_retreat
+  | defender_retreat
+  | both_retreat
+  | both_destroyed
+  | stalemate
+  | unresolved
 
 pub type Tally { pub readonly by_outcome: List<Mass> }
 
