@@ -43,17 +43,19 @@ pub fn Force.health(self) -> Int { @units.sum(kind => kind.count * kind.health) 
 
 pub fn Force.dice(self) -> Int { @units.sum(kind => kind.count * kind.dice) }
 
-// How many units are left after this many wounds. A wounded unit fights on at full strength.
-pub fn Force.survivors(self, wounds: Int) -> Int {
-  var left = @size(), unassigned = wounds
+// How many of each kind this many wounds kill. A wounded unit fights on at full strength.
+pub fn Force.dead_by_kind(self, wounds: Int) -> List<Int> {
+  var dead = List<Int>(), unassigned = wounds
   for kind in @units {
     taken = min(unassigned, kind.count * kind.health)
-    left -= taken / kind.health
+    dead.push(taken / kind.health)
     unassigned -= taken
   }
 
-  left
+  dead
 }
+
+pub fn Force.survivors(self, wounds: Int) -> Int { @size() - @dead_by_kind(wounds).sum() }
 
 // What the terrain adds to one side's hit rolls, armor and morale.
 pub data Ground is Json { hit: Bonus = 0, armor: Bonus = 0, morale: Bonus = 0 }

@@ -1,5 +1,5 @@
 import ./mass { certain }
-import ./tally { Outcome }
+import ./tally { Outcome, Position }
 
 fn Chances.get(self, outcome: Outcome) -> Percent {
   match outcome {
@@ -17,14 +17,15 @@ fn Chances.get(self, outcome: Outcome) -> Percent {
 // Shares out certainty by these weights. What they leave goes to `rest`.
 fn tally_of(weights: [(Outcome, u16)], rest: Outcome) -> Tally {
   total = weights.sum(weight => Int(weight.1)) + 1
-  var tally = Tally(), left = certain
+  start = Position { attacker: 0, defender: 0 }
+  var tally = Tally(0, 0), left = certain
   for (outcome, weight) in weights {
     part = mass.ratio(weight, total)
-    tally.add(outcome, part)
+    tally.add(outcome, start, part)
     left -= part
   }
 
-  tally.add(rest, left)
+  tally.add(rest, start, left)
   tally
 }
 

@@ -2,6 +2,7 @@
 import json { Json }
 import ./battle { Army, Battle, Force, Rules, Terrain }
 import ./chances { Chances }
+import ./losses { Losses }
 import ./rounds
 
 // A sender's address can be forged, so a large reply to a small datagram could flood a stranger.
@@ -28,7 +29,8 @@ fn Question.battle(self) -> Battle {
   }
 }
 
-data Answer is Json { id: Int?, chances: Chances }
+data BothLosses is Json { attacker: Losses, defender: Losses }
+data Answer is Json { id: Int?, chances: Chances, losses: BothLosses }
 
 type ErrorCode = bad_question
 data Refusal is Json { id: Int?, error: ErrorCode, message: Text }
@@ -56,8 +58,13 @@ fn reply_of_any_size(datagram: [u8]) -> Text? {
 }
 
 fn answer(question: Question) -> Answer {
-  fought = rounds.fight(question.battle(), question.work_limit)
-  Answer { id: question.id, chances: Chances.of(fought.tally) }
+  tally = rounds.fight(question.battle(), question.work_limit).tally
+  losses = BothLosses {
+    attacker: Losses.of(question.attacker, tally.by_attacker_wounds),
+    defender: Losses.of(question.defender, tally.by_defender_wounds),
+  }
+
+  Answer { id: question.id, chances: Chances.of(tally), losses }
 }
 
 fn refuse(id: Int?, error: json.Error) -> Text {

@@ -16,7 +16,9 @@ test "a question is answered" {
   expect reply(duel)
     == `{"id":7,"chances":{"attacker_victory":33.333333,"defender_victory":33.333333,`
       + `"attacker_retreat":0.000000,"defender_retreat":0.000000,"both_retreat":0.000000,`
-      + `"both_destroyed":33.333334,"stalemate":0.000000,"unresolved":0.000000}}`
+      + `"both_destroyed":33.333334,"stalemate":0.000000,"unresolved":0.000000},`
+      + `"losses":{"attacker":{"average":0.67,"most_likely":1,"by_kind":[0.67]},`
+      + `"defender":{"average":0.67,"most_likely":1,"by_kind":[0.67]}}}`
 }
 
 // Returns the answer to the duel with more members.
@@ -27,6 +29,11 @@ fn duel_with(members: Str) -> Answer {
 test "each side gets its own terrain" {
   expect duel_with(`"terrain":{"attacker":{"hit":-3}}`).chances.defender_victory == 100
   expect duel_with(`"terrain":{"defender":{"armor":6}}`).chances.defender_victory == 100
+}
+
+test "each side is told its own losses" {
+  losses = duel_with(`"terrain":{"attacker":{"hit":-3}}`).losses
+  expect losses.attacker.average == 1 and losses.defender.average == 0
 }
 
 test "the last round makes a stalemate, and the work limit doesn't" {

@@ -4,7 +4,7 @@
 // a battle. A grid holds the probability of each such position.
 import ./battle { Army, Battle, Faces }
 import ./mass { Mass, Splitter, certain, ratio, share }
-import ./tally { Outcome, Tally }
+import ./tally { Outcome, Position, Tally }
 import ./volley { Volley, Volleys }
 
 // An army, with what can be worked out before the first round.
@@ -29,9 +29,6 @@ fn Fighter.volley(self, own_wounds: Int, enemy_wounds: Int) -> read Volley {
 fn Fighter.is_stuck(self, own_wounds: Int, enemy_wounds: Int) -> Bool {
   @holding[own_wounds] == certain and @volley(own_wounds, enemy_wounds).is_harmless()
 }
-
-// How many wounds each side has taken.
-data Position { attacker: Int, defender: Int }
 
 type Field { attacker: Fighter, defender: Fighter }
 
@@ -111,9 +108,9 @@ fn Field.roll_to_flee(self, at: Position, mass: Mass, edit tally: Tally) -> Mass
   attacker_flees = mass - attacker_holds
   both_hold = share(attacker_holds, @defender.holding[at.defender])
   only_attacker_flees = share(attacker_flees, @defender.holding[at.defender])
-  tally.add(:attacker_retreat, only_attacker_flees)
-  tally.add(:defender_retreat, attacker_holds - both_hold)
-  tally.add(:both_retreat, attacker_flees - only_attacker_flees)
+  tally.add(:attacker_retreat, at, only_attacker_flees)
+  tally.add(:defender_retreat, at, attacker_holds - both_hold)
+  tally.add(:both_retreat, at, attacker_flees - only_attacker_flees)
   both_hold
 }
 
@@ -122,13 +119,13 @@ fn Field.settle(self, at: Position, mass: Mass, is_last_round: Bool, edit tally:
   claim tally.total() + result == (old tally).total() + mass
 
   if @destruction(at) is some(outcome) {
-    tally.add(outcome, mass)
+    tally.add(outcome, at, mass)
     return 0
   }
 
   staying = @roll_to_flee(at, mass, edit tally)
   if is_last_round or @is_deadlocked(at) {
-    tally.add(:stalemate, staying)
+    tally.add(:stalemate, at, staying)
     return 0
   }
 
@@ -166,7 +163,8 @@ pub fn fight(battle: Battle, work_limit: Int) -> Fought {
   claim result.tally.total() == certain
 
   field = Field(battle)
-  var grid = field.empty_grid(), tally = Tally(), round = 0, work = 0
+  var tally = Tally(field.attacker.health, field.defender.health)
+  var grid = field.empty_grid(), round = 0, work = 0
   grid[0] = certain
   while work < work_limit and grid.any(mass => mass > 0) {
     invariant tally.total() + grid.sum() == certain
@@ -178,7 +176,7 @@ pub fn fight(battle: Battle, work_limit: Int) -> Fought {
   for cell, mass in grid {
     invariant tally.total() + grid[cell..].sum() == certain
 
-    tally.add(:unresolved, mass)
+    tally.add(:unresolved, field.position(cell), mass)
   }
 
   Fought { tally, work }

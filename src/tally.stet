@@ -11,20 +11,33 @@ pub type Outcome =
   | stalemate
   | unresolved
 
-pub type Tally { pub readonly by_outcome: List<Mass> }
+// How many wounds each side has taken.
+pub data Position { attacker: Int, defender: Int }
 
-pub fn Tally.new() -> Tally {
+pub type Tally {
+  pub readonly by_outcome: List<Mass>,
+  pub readonly by_attacker_wounds: List<Mass>,
+  pub readonly by_defender_wounds: List<Mass>,
+}
+
+pub fn Tally.new(attacker_health: Int, defender_health: Int) -> Tally {
   claim result.total() == 0
 
-  Tally { by_outcome: List<Mass>.filled(Outcome.all.size, 0) }
+  Tally {
+    by_outcome: List<Mass>.filled(Outcome.all.size, 0),
+    by_attacker_wounds: List<Mass>.filled(attacker_health + 1, 0),
+    by_defender_wounds: List<Mass>.filled(defender_health + 1, 0),
+  }
 }
 
 pub spec fn Tally.total(self) -> Int { @by_outcome.sum() }
 
 pub fn Tally.get(self, outcome: Outcome) -> Mass { @by_outcome[Int(outcome)] }
 
-pub fn Tally.add(edit self, outcome: Outcome, mass: Mass) {
+pub fn Tally.add(edit self, outcome: Outcome, at: Position, mass: Mass) {
   claim @total() == (old self).total() + mass
 
   @by_outcome[Int(outcome)] += mass
+  @by_attacker_wounds[at.attacker] += mass
+  @by_defender_wounds[at.defender] += mass
 }
