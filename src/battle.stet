@@ -73,12 +73,24 @@ pub fn Army.holding_faces(self, die: Faces, survivors: Int) -> Int {
   faces_up_to(die, @force.flee.morale + @ground.morale)
 }
 
+// The order means nothing, but lets a battle and its mirror image agree on which army comes first.
+Kind is Ordered
+Flee is Ordered
+Force is Ordered
+Ground is Ordered
+pub Army is Ordered
+
 pub data Rules is Json {
   die: Faces = 6,
   max_rounds: Rounds? = none,  // A battle that's still on after this round is a stalemate.
 }
 
 pub data Battle { attacker: Army, defender: Army, rules: Rules = Rules {} }
+
+// The same battle, with the two armies' roles exchanged. Each keeps its ground.
+pub fn Battle.swapped(self) -> Battle {
+  Battle { ..self, attacker: @defender, defender: @attacker }
+}
 
 // Counts the faces of a die that show `number` or less.
 pub fn faces_up_to(die: Faces, number: Int) -> Int { number.clamp(0, die) }

@@ -25,6 +25,8 @@ pub type Chances {
       + @stalemate
       + @unresolved
     == 100
+  claim (@attacker_victory + @defender_victory).units % step == 0
+  claim (@attacker_retreat + @defender_retreat).units % step == 0
 
 pub Chances is Json
 
@@ -68,4 +70,27 @@ fn split_pair(steps: Int, first_mass: Int, second_mass: Int) -> (Percent, Percen
   first = percent(steps).mul_div(first_mass, first_mass + second_mass, :half_even)
     else panic("only a possible outcome is given steps")
   (first, percent(steps) - first)
+}
+
+pub fn Chances.swapped(self) -> Chances {
+  Chances {
+    ..self,
+    attacker_victory: @defender_victory,
+    defender_victory: @attacker_victory,
+    attacker_retreat: @defender_retreat,
+    defender_retreat: @attacker_retreat,
+  }
+}
+
+// Shares each pair of mirrored outcomes equally between the sides.
+pub fn Chances.evened(self) -> Chances {
+  victory = Points.units((@attacker_victory + @defender_victory).units / 2)
+  retreat = Points.units((@attacker_retreat + @defender_retreat).units / 2)
+  Chances {
+    ..self,
+    attacker_victory: victory,
+    defender_victory: victory,
+    attacker_retreat: retreat,
+    defender_retreat: retreat,
+  }
 }

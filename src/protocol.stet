@@ -3,7 +3,7 @@ import json { Json }
 import ./battle { Army, Battle, Force, Rules, Terrain }
 import ./chances { Chances }
 import ./losses { Losses }
-import ./rounds
+import ./odds { Odds }
 
 // A sender's address can be forged, so a large reply to a small datagram could flood a stranger.
 const max_amplification = 4
@@ -58,13 +58,9 @@ fn reply_of_any_size(datagram: [u8]) -> Text? {
 }
 
 fn answer(question: Question) -> Answer {
-  tally = rounds.fight(question.battle(), question.work_limit).tally
-  losses = BothLosses {
-    attacker: Losses.of(question.attacker, tally.by_attacker_wounds),
-    defender: Losses.of(question.defender, tally.by_defender_wounds),
-  }
-
-  Answer { id: question.id, chances: Chances.of(tally), losses }
+  odds = Odds.of(question.battle(), question.work_limit)
+  losses = BothLosses { attacker: odds.attacker_losses, defender: odds.defender_losses }
+  Answer { id: question.id, chances: odds.chances, losses }
 }
 
 fn refuse(id: Int?, error: json.Error) -> Text {
