@@ -80,16 +80,25 @@ Force is Ordered
 Ground is Ordered
 pub Army is Ordered
 
+pub type Side = attacker | defender
+
+pub fn Side.other(self) -> Side {
+  if self is :attacker { :defender } else { :attacker }
+}
+
 pub data Rules is Json {
   die: Faces = 6,
   max_rounds: Rounds? = none,  // A battle that's still on after this round is a stalemate.
+  first_strike: Side? = none,  // Only the survivors of this side's dice roll in the same round.
 }
 
 pub data Battle { attacker: Army, defender: Army, rules: Rules = Rules {} }
 
-// The same battle, with the two armies' roles exchanged. Each keeps its ground.
+// The same battle, with the two armies' roles exchanged. Each keeps its ground, and its first
+// strike.
 pub fn Battle.swapped(self) -> Battle {
-  Battle { ..self, attacker: @defender, defender: @attacker }
+  rules = Rules { ..@rules, first_strike: @rules.first_strike.map(side => side.other()) }
+  Battle { attacker: @defender, defender: @attacker, rules }
 }
 
 // Counts the faces of a die that show `number` or less.

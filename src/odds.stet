@@ -18,17 +18,24 @@ fn Odds.swapped(self) -> Odds {
 // The rounds take the attacker's dice first, which tilts their rounding and their count of work. So
 // a battle and its mirror image are both fought the same way round, and one has its odds swapped.
 pub fn Odds.of(battle: Battle, work_limit: Int) -> Odds {
-  if battle.attacker == battle.defender {
+  if battle.attacker == battle.defender and battle.rules.first_strike is none {
     odds = fight_as_given(battle, work_limit)
     Odds { ..odds, chances: odds.chances.evened(), defender_losses: odds.attacker_losses }
-  } else if battle.attacker < battle.defender {
+  } else if attacker_leads(battle) {
     fight_as_given(battle, work_limit)
   } else {
     fight_as_given(battle.swapped(), work_limit).swapped()
   }
 }
 
+fn attacker_leads(battle: Battle) -> Bool {
+  side = battle.rules.first_strike else return battle.attacker < battle.defender
+  side == :attacker
+}
+
 fn fight_as_given(battle: Battle, work_limit: Int) -> Odds {
+  proved require battle.rules.first_strike != :defender
+
   fought = rounds.fight(battle, work_limit)
   Odds {
     chances: Chances.of(fought.tally),
@@ -54,6 +61,7 @@ spec fn are_mirrored(a: Odds, b: Odds) -> Bool {
 
 pub proof fn swapping_the_armies_swaps_their_odds(a: Battle, b: Battle, work_limit: Int) {
   require a.attacker == b.defender, a.defender == b.attacker, a.rules == b.rules
+  require a.rules.first_strike is none
 
   claim if Odds.of(a, work_limit) returns a_odds {
     if Odds.of(b, work_limit) returns b_odds { are_mirrored(a_odds, b_odds) }

@@ -30,12 +30,13 @@ fn Fighter.is_stuck(self, own_wounds: Int, enemy_wounds: Int) -> Bool {
   @holding[own_wounds] == certain and @volley(own_wounds, enemy_wounds).is_harmless()
 }
 
-type Field { attacker: Fighter, defender: Fighter }
+type Field { attacker: Fighter, defender: Fighter, attacker_strikes_first: Bool }
 
 fn Field.new(battle: Battle) -> Field {
   Field {
     attacker: Fighter(battle.rules.die, battle.attacker, battle.defender),
     defender: Fighter(battle.rules.die, battle.defender, battle.attacker),
+    attacker_strikes_first: battle.rules.first_strike == :attacker,
   }
 }
 
@@ -77,7 +78,8 @@ fn Field.exchange(self, at: Position, mass: Mass, edit next: List<Mass>) -> Int 
 
     part = splitter.part(chance)
     if part == 0 { continue }
-    defense = @defender.volley(at.defender, at.attacker)
+    felt = if @attacker_strikes_first { dealt } else { 0 }
+    defense = @defender.volley(at.defender + felt, at.attacker)
     spread(part, defense, edit next, (at.defender + dealt) * @row_size() + at.attacker)
     work += defense.exactly.size
   }
@@ -158,8 +160,11 @@ fn Field.play_round(self, edit grid: List<Mass>, is_last_round: Bool, edit tally
 // `work` counts steps and not time, so it's the same on every run.
 pub data Fought { tally: Tally, work: Int }
 
-// Plays whole rounds until the battle has surely ended, or its work has reached `work_limit`.
+// Plays whole rounds until the battle has surely ended, or its work has reached `work_limit`. If
+// the defender strikes first, swap the battle.
 pub fn fight(battle: Battle, work_limit: Int) -> Fought {
+  proved require battle.rules.first_strike != :defender
+
   claim result.tally.total() == certain
 
   field = Field(battle)
