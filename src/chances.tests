@@ -1,18 +1,6 @@
 import ./mass { certain }
+import ./samples { chance_of }
 import ./tally { Outcome, Position }
-
-fn Chances.get(self, outcome: Outcome) -> Percent {
-  match outcome {
-    :attacker_victory => @attacker_victory
-    :defender_victory => @defender_victory
-    :attacker_retreat => @attacker_retreat
-    :defender_retreat => @defender_retreat
-    :both_retreat => @both_retreat
-    :both_destroyed => @both_destroyed
-    :stalemate => @stalemate
-    :unresolved => @unresolved
-  }
-}
 
 // Shares out certainty by these weights. What they leave goes to `rest`.
 fn tally_of(weights: [(Outcome, u16)], rest: Outcome) -> Tally {
@@ -42,8 +30,8 @@ test "each chance is close, and an impossible one is zero" (
   chances = Chances.of(tally)
   for outcome in Outcome.all {
     exact = 100.0 * F64(tally.get(outcome)) / F64(certain)
-    expect (F64(chances.get(outcome).units) / 1e6 - exact).abs() < 0.0000025
-    if tally.get(outcome) == 0 { expect chances.get(outcome) == 0 }
+    expect (F64(chance_of(chances, outcome).units) / 1e6 - exact).abs() < 0.0000025
+    if tally.get(outcome) == 0 { expect chance_of(chances, outcome) == 0 }
   }
 }
 

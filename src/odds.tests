@@ -1,5 +1,7 @@
 import ./battle { Kind, Rules }
-import ./samples { orc, plenty_of_work, troll, versus }
+import ./model
+import ./samples { chance_of, orc, plenty_of_work, small_battle, troll, versus }
+import ./tally { Outcome }
 
 test "the stronger army has the better odds, whichever side it's on" {
   attacking = Odds.of(versus(troll, orc), plenty_of_work)
@@ -20,4 +22,42 @@ test "whoever strikes first wins an even duel two times in three" {
   expect attacking.chances.defender_victory == 33.333333
   defending = Odds.of(versus(orc, orc, Rules { first_strike: :defender }), plenty_of_work)
   expect defending == attacking.swapped()
+}
+
+const tolerance = 0.000003  // In percentage points.
+
+fn points(odds: Odds, outcome: Outcome) -> F64 { F64(chance_of(odds.chances, outcome).units) / 1e6 }
+
+fn expect_close(losses: Losses, dead: [F64]) {
+  expect (F64(losses.average.units) - 100.0 * dead.sum()).abs() < 0.501
+  expect losses.by_kind.size == dead.size
+  for kind, average in losses.by_kind {
+    expect (F64(average.units) - 100.0 * dead[kind]).abs() < 0.501
+  }
+}
+
+test "the odds are those of a plain model" (seed: u32) {
+  set_time_limit(120s)
+  battle = small_battle(seed)
+  odds = Odds.of(battle, plenty_of_work)
+
+  // A die that can wound does so at least once in 16 rolls, so by round 700 nothing more happens.
+  verdict = model.play(battle, battle.rules.max_rounds else 700)
+  for outcome in Outcome.all {
+    expected = 100.0 * (verdict.chances.get(outcome) else 0.0)
+    expect (points(odds, outcome) - expected).abs() < tolerance
+  }
+
+  expect_close(odds.attacker_losses, verdict.attacker_dead)
+  expect_close(odds.defender_losses, verdict.defender_dead)
+}
+
+test "running out of work never overstates an outcome" (seed: u32, work: u8) {
+  battle = small_battle(seed)
+  hurried = Odds.of(battle, 1 + 4 * Int(work))
+  full = Odds.of(battle, plenty_of_work)
+  for outcome in Outcome.all.filter(outcome => outcome != :unresolved) {
+    shortfall = points(full, outcome) - points(hurried, outcome)
+    expect -2.0 * tolerance < shortfall < points(hurried, :unresolved) + 3.0 * tolerance
+  }
 }

@@ -1,0 +1,132 @@
+// A slow, plain version of the rules, to check the real one against. It tracks each unit's health,
+// tries every face of every die, and uses floats. It calls none of the real code.
+import ./battle { Army, Battle, Side }
+import ./tally { Outcome }
+
+// The living units of one side, from front to back.
+data Unit { kind: Int, health: Int }
+type Line = List<Unit>
+
+pub data Verdict {
+  chances: Map<Outcome, F64> = Map(),
+  attacker_dead: List<F64>,  // The average for each kind.
+  defender_dead: List<F64>,
+}
+
+fn muster(army: Army) -> Line {
+  var line = List<Unit>()
+  for index, kind in army.force.units {
+    for _ in 0..kind.count { line.push(Unit { kind: index, health: kind.health }) }
+  }
+
+  line
+}
+
+// What may be left of `targets` after all of the shooters' dice.
+fn shoot(die: Int, army: Army, shooters: Line, enemy: Army, targets: Line) -> Map<Line, F64> {
+  var lines = Map<Line, F64>()
+  lines[targets] = 1.0
+  for shooter in reverse shooters {
+    kind = army.force.units[shooter.kind]
+    for _ in 0..kind.dice {
+      var after = Map<Line, F64>()
+      for line, chance in lines {
+        for hit_roll in 1..=die {
+          for armor_roll in 1..=die {
+            var left = copy line
+            if left.size > 0 and hit_roll + army.ground.hit >= kind.hit_on {
+              armor = enemy.force.units[left[0].kind].armor + enemy.ground.armor - kind.pierce
+              if armor_roll > armor { left[0].health -= 1 }
+              if left[0].health == 0 { _ = left.remove(0) }
+            }
+
+            after.get_or_insert(left, 0.0) += chance / F64(die * die)
+          }
+        }
+      }
+
+      lines = after
+    }
+  }
+
+  lines
+}
+
+// What may be left of the attackers and the defenders after one round's dice.
+fn clash(battle: Battle, attackers: Line, defenders: Line) -> List<(Line, Line, F64)> {
+  Battle { attacker, defender, rules } = battle
+  var results = List<(Line, Line, F64)>()
+  if rules.first_strike == Side.defender {
+    for a, p in shoot(rules.die, defender, defenders, attacker, attackers) {
+      for d, q in shoot(rules.die, attacker, a, defender, defenders) { results.push((a, d, p * q)) }
+    }
+  } else {
+    for d, p in shoot(rules.die, attacker, attackers, defender, defenders) {
+      shooters = if rules.first_strike is none { defenders } else { d }
+      for a, q in shoot(rules.die, defender, shooters, attacker, attackers) {
+        results.push((a, d, p * q))
+      }
+    }
+  }
+
+  results
+}
+
+fn flees(army: Army, line: Line, roll: Int) -> Bool {
+  size = muster(army).size
+  percent_lost = 100 * (size - line.size) / size
+  percent_lost >= army.force.flee.at_losses and roll > army.force.flee.morale + army.ground.morale
+}
+
+fn ending(battle: Battle, a: Line, d: Line, attacker_roll: Int, defender_roll: Int) -> Outcome? {
+  if a.is_empty() and d.is_empty() { return :both_destroyed }
+  if d.is_empty() { return :attacker_victory }
+  if a.is_empty() { return :defender_victory }
+  match (flees(battle.attacker, a, attacker_roll), flees(battle.defender, d, defender_roll)) {
+    (true, true) => :both_retreat
+    (true, false) => :attacker_retreat
+    (false, true) => :defender_retreat
+    (false, false) => none
+  }
+}
+
+fn Verdict.record(edit self, outcome: Outcome, a: Line, d: Line, chance: F64) {
+  @chances.get_or_insert(outcome, 0.0) += chance
+  for unit in a { @attacker_dead[unit.kind] -= chance }
+  for unit in d { @defender_dead[unit.kind] -= chance }
+}
+
+// Whatever is still on after `rounds` is a stalemate.
+pub fn play(battle: Battle, rounds: Int) -> Verdict {
+  die = battle.rules.die
+  var verdict = Verdict {
+    attacker_dead: battle.attacker.force.units.map(kind => F64(kind.count)),
+    defender_dead: battle.defender.force.units.map(kind => F64(kind.count)),
+  }
+
+  var clashes = Map<(Line, Line), List<(Line, Line, F64)>>(), going = Map<(Line, Line), F64>()
+  going[(muster(battle.attacker), muster(battle.defender))] = 1.0
+  for _ in 0..rounds {
+    var after_dice = Map<(Line, Line), F64>()
+    for lines, chance in going {
+      for (a, d, p) in clashes.get_or_insert_by(lines, () => clash(battle, lines.0, lines.1)) {
+        after_dice.get_or_insert((a, d), 0.0) += chance * p
+      }
+    }
+
+    going = Map()
+    for (a, d), chance in after_dice {
+      for rolls in 0..die * die {
+        part = chance / F64(die * die)
+        if ending(battle, a, d, rolls / die + 1, rolls % die + 1) is some(outcome) {
+          verdict.record(outcome, a, d, part)
+        } else {
+          going.get_or_insert((a, d), 0.0) += part
+        }
+      }
+    }
+  }
+
+  for (a, d), chance in going { verdict.record(:stalemate, a, d, chance) }
+  verdict
+}
