@@ -4,6 +4,7 @@ import ./battle { Army, Battle, Force, Rules, Terrain }
 import ./chances { Chances }
 import ./losses { Losses }
 import ./odds { Odds }
+import ./reinforce
 
 // A sender's address can be forged, so a large reply to a small datagram could flood a stranger.
 const max_amplification = 4
@@ -19,6 +20,7 @@ data Question is Json {
   terrain: Terrain = Terrain {},
   rules: Rules = Rules {},
   work_limit: WorkLimit = max_work,
+  reinforce: reinforce.Request?,
 }
 
 fn Question.battle(self) -> Battle {
@@ -30,7 +32,8 @@ fn Question.battle(self) -> Battle {
 }
 
 data BothLosses is Json { attacker: Losses, defender: Losses }
-data Answer is Json { id: Int?, chances: Chances, losses: BothLosses }
+data Reinforcement is Json { status: reinforce.Status, added: Int, chance: reinforce.Target }
+data Answer is Json { id: Int?, reinforce: Reinforcement?, chances: Chances, losses: BothLosses }
 
 type ErrorCode = bad_question
 data Refusal is Json { id: Int?, error: ErrorCode, message: Text }
@@ -45,25 +48,33 @@ pub fn reply_to(datagram: [u8]) -> Text? uses nothing {
 
 fn reply_of_any_size(datagram: [u8]) -> Text? {
   if not datagram.trim_start().starts_with("\{") { return none }  // It's some other protocol.
-  document = json.parse(datagram) catch e { return refuse(none, e) }
+  document = json.parse(datagram) catch e { return refuse(none, e.public_message()) }
 
   // Two servers that refused each other's refusals would never stop.
   if document.at("error").has_value() { return none }
 
   question = json.decode_strict<Question>(datagram) catch e {
-    return refuse(document.at("id").as_int(), e)
+    return refuse(document.at("id").as_int(), e.public_message())
   }
 
-  json.encode(answer(question))
+  json.encode(answer(question)) catch reinforce.UnclearUnit {} {
+    refuse(question.id, `"reinforce.unit": must name exactly one of that side's kinds of unit`)
+  }
 }
 
 fn answer(question: Question) -> Answer {
-  odds = Odds.of(question.battle(), question.work_limit)
-  losses = BothLosses { attacker: odds.attacker_losses, defender: odds.defender_losses }
-  Answer { id: question.id, chances: odds.chances, losses }
+  request = question.reinforce
+    else return report(question.id, none, Odds.of(question.battle(), question.work_limit))
+  found = reinforce.search(question.battle(), request, question.work_limit)
+  reinforcement = Reinforcement { status: found.status, added: found.added, chance: found.chance }
+  report(question.id, reinforcement, found.odds)
 }
 
-fn refuse(id: Int?, error: json.Error) -> Text {
-  message = error.public_message()
+fn report(id: Int?, reinforcement: Reinforcement?, odds: Odds) -> Answer {
+  losses = BothLosses { attacker: odds.attacker_losses, defender: odds.defender_losses }
+  Answer { id, reinforce: reinforcement, chances: odds.chances, losses }
+}
+
+fn refuse(id: Int?, message: Str) -> Text {
   json.encode(Refusal { id, error: :bad_question, message: message.first_bytes(max_message_size) })
 }

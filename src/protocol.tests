@@ -43,6 +43,18 @@ test "the last round makes a stalemate, and the work limit doesn't" {
   expect cut_short.stalemate == 0 and cut_short.unresolved == 25
 }
 
+test "reinforcements come with the odds that they'd have if they were in the question" {
+  found = duel_with(`"reinforce":{"side":"attacker","unit":"orc","target":90}`)
+  expect found.reinforce == Reinforcement { status: :reached, added: 1, chance: 90.4762 }
+  direct = json.decode_strict<Answer>(reply(duel.replace(`"orc","count":1`, `"orc","count":2`)))
+  expect found.chances == direct.chances and found.losses == direct.losses
+}
+
+test "reinforcements have to be a kind that the side lists" {
+  expect complaint(`"id":7`, `"id":7,"reinforce":{"side":"attacker","unit":"elf","target":90}`)
+    == `"reinforce.unit": must name exactly one of that side's kinds of unit`
+}
+
 test "a bad question is told what's wrong, and where" {
   expect complaint(`"count":1`, `"count":-1`) == `"attacker.units[0].count": must be 0 to 100`
 }
