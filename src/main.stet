@@ -4,13 +4,19 @@
 // kept from one to the next.
 
 import cli
+import cores
 import io
 import net
 import serving
 import tasks
+import server/slots
 import ./protocol
 
 const max_datagram_size = 65_535  // UDP can't carry more.
+
+// Beyond either of these, an editor is told that the server is busy.
+const patience = 10s
+const backlog = slots.Limit { name: "backlog", max_per_key: 64 }
 
 data Datagram { sender: net.Peer, bytes: List<u8> }
 
@@ -23,8 +29,23 @@ fn next_datagram(socket: net.Socket) -> tasks.Next<Datagram> {
   }
 }
 
+// Works out the reply on a helper thread. An editor's questions take turns, so that one who drags a
+// large army about can't keep the others waiting.
+fn reply_in_turn(datagram: Datagram) -> Text? {
+  editor = "{datagram.sender.endpoint() else panic("a UDP sender has an address")}"
+  computed = tasks.limit_waits(patience, () => {
+    try slots.try_run(backlog, editor, () => {
+      try slots.run_when_free(editor, () => 1, patience, () => {
+        cores.compute(() => protocol.reply_to(datagram.bytes))
+      })
+    })
+  })
+
+  computed else protocol.busy_reply_to(datagram.bytes)
+}
+
 fn handle_datagram(socket: net.Socket, datagram: Datagram) {
-  reply = protocol.reply_to(datagram.bytes) else return
+  reply = reply_in_turn(datagram) else return
   _ = Udp.reply(socket, datagram.sender, reply)  // If it's lost, the editor asks again.
 }
 

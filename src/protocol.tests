@@ -69,6 +69,18 @@ test "a misspelled rule is refused, and not ignored" {
     == `"attacker.units[0].armour": line 1: armour isn't allowed here. Did you mean armor?`
 }
 
+test "a busy server says so, with the question's id" {
+  expect busy_reply_to(duel) == `{"id":7,"error":"busy","message":"ask again in a moment"}`
+}
+
+test "a byte order mark is skipped" { expect reply(byte_order_mark + duel) == reply(duel) }
+
+test "the shortest questions have room for their answers" {
+  force = `{"units":[{"name":"a","hit_on":1,"count":` + "{each(0, 9, 100)}}]}"
+  more = each("", `,"reinforce":{"side":"attacker","unit":"a","target":9}`)
+  expect reply("\{\"attacker\":{force},\"defender\":{force}{more}}").contains("chances")
+}
+
 test "broken JSON is refused" {
   expect reply(duel[..40]).starts_with(`{"error":"bad_question"`)
 }

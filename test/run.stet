@@ -11,21 +11,86 @@ fn connect(port: net.Port) -> net.Socket {
   socket
 }
 
-fn ask(socket: net.Socket, question: Str) -> Text {
+fn send(socket: net.Socket, question: Str) {
   if Udp.write(socket, question) is not :sent { panic("the question wasn't sent") }
+}
+
+fn receive(socket: net.Socket) -> Text {
   var reply = List<u8>()
   received = tasks.limit_waits(30s, () => Udp.receive(socket, edit reply, 65_535))
   if received is not :ok(_, _) { panic("there was no reply") }
   reply.utf8_lossy()
 }
 
+fn ask(socket: net.Socket, question: Str) -> Text {
+  send(socket, question)
+  receive(socket)
+}
+
+// Each side has one kind of unit, which is named orc and has these other members.
+fn question(attacker: Str, defender: Str, more: Str = "") -> Text {
+  force = `{"units":[{"name":"orc",STATS}]}`
+  forces = `"attacker":`
+    + force.replace("STATS", attacker)
+    + `,"defender":`
+    + force.replace("STATS", defender)
+  "\{{forces}{more}}"
+}
+
+const lone_orc = `"count":1,"hit_on":4`
+const horde = `"count":100,"hit_on":6,"dice":10,"armor":5`
+
 fn check_largest_datagram(port: net.Port) {
-  force = `{"units":[{"name":"orc","count":1,"hit_on":4}]}`
-  duel = "\{\"attacker\":{force},\"defender\":{force}}"
+  duel = question(lone_orc, lone_orc)
   socket = connect(port)
   answer = ask(socket, duel)
   if answer.contains("error") { panic("the duel was refused") }
   if ask(socket, duel.pad_end(65_507)) != answer { panic("padding changed the answer") }
+}
+
+// Whatever the machine's speed, these stop at the same point each time.
+fn check_hardest_questions(port: net.Port) {
+  socket = connect(port)
+  glacier = `"count":1,"health":100,"hit_on":100,"armor":99`
+  search = `,"reinforce":{"side":"attacker","unit":"orc","target":90}`
+  for (hard, expected) in [
+    (question(horde, horde), `"unresolved":99.992718`),
+    (question(glacier, glacier, `,"rules":{"die":100}`), `"unresolved":100.000000`),
+    (question(horde.replace("100", "0"), horde, search), `"status":"unresolved"`),
+  ] {
+    answer = ask(socket, hard)
+    if not answer.contains(expected) { panic("expected {expected} in {answer}") }
+    if ask(socket, hard) != answer { panic("the same question got another answer") }
+  }
+}
+
+// One editor sends more than the server will hold for it. Another is answered before those are.
+fn check_flood(port: net.Port) {
+  flooder = connect(port)
+  for _ in 0..100 { send(flooder, question(horde, horde)) }
+  if ask(connect(port), question(lone_orc, lone_orc)).contains("error") {
+    panic("the other editor was refused")
+  }
+
+  var replies = List<Text>(), early = List<u8>()
+  while Udp.receive_now(flooder, edit early, 65_535) is :ok(_, _) {
+    replies.push(replace(edit early, []).utf8_lossy())
+  }
+
+  if replies.count(reply => reply.contains("chances")) > 32 {
+    panic("the other editor had to wait")
+  }
+
+  while replies.size < 100 { replies.push(receive(flooder)) }
+  (answers, refusals) = (
+    replies.filter(reply => reply.contains("chances")),
+    replies.filter(reply => reply.contains("busy")),
+  )
+  if answers.size + refusals.size != 100 or answers.is_empty() or refusals.is_empty() {
+    panic("expected answers, and busy for the rest")
+  }
+
+  if Set.of(answers).size != 1 { panic("the load changed an answer") }
 }
 
 fn main() {
@@ -37,6 +102,8 @@ fn main() {
   if Exec.stream(server, :output)?.next() is none { panic("the server didn't start") }
 
   check_largest_datagram(port)
+  check_hardest_questions(port)
+  check_flood(port)
 
   // On Windows, :term is a kill.
   stopped = exec.stop(server, :term, 10s)
