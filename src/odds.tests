@@ -1,4 +1,4 @@
-import ./battle { Kind, Rules }
+import ./battle { Army, Flee, Force, Ground, Kind, Rules, max_force_health }
 import ./model
 import ./samples { chance_of, orc, plenty_of_work, small_battle, troll, versus }
 import ./tally { Outcome }
@@ -60,4 +60,29 @@ test "running out of work never overstates an outcome" (seed: u32, work: u8) {
     shortfall = points(full, outcome) - points(hurried, outcome)
     expect -2.0 * tolerance < shortfall < points(hurried, :unresolved) + 3.0 * tolerance
   }
+}
+
+data Wishes { front: Kind, rear: Kind, flee: Flee, ground: Ground }
+
+// As much of the army as a force has room for.
+fn Wishes.army(self) -> Army {
+  front = Kind { ..@front, count: min(@front.count, max_force_health / @front.health) }
+  room = max_force_health - front.count * front.health
+  rear = Kind { ..@rear, count: min(@rear.count, room / @rear.health) }
+  Army { force: Force { units: [front, rear], flee: @flee }, ground: @ground }
+}
+
+test "any numbers that are allowed give odds, which only the work limit leaves unresolved" (
+  attacker: Wishes,
+  defender: Wishes,
+  rules: Rules,
+  work: u16,
+) {
+  set_time_limit(120s)
+  battle = Battle { attacker: attacker.army(), defender: defender.army(), rules }
+  odds = Odds.of(battle, work)
+  expect odds.chances.unresolved == 0 or odds.work >= work
+  expect odds.attacker_losses.average.units <= 100 * battle.attacker.force.size()
+  expect odds.defender_losses.average.units <= 100 * battle.defender.force.size()
+  expect Odds.of(battle.swapped(), work) == odds.swapped()
 }
