@@ -20,3 +20,16 @@ SPEC.md is a brief, so these were decided without the owner.
 4. If the rules favor neither side, swapping the armies swaps their odds, to the last digit.
 5. If I'm told that some reinforcements reach my target, they do, and no fewer would.
 6. No datagram can stop the server or keep it working without end.
+
+## Other rules that a user would notice
+- No roll always hits or always misses, so terrain or armor can make a wound certain or impossible.
+- A wounded unit fights at full strength and isn't a loss. Nor is one that flees, and there's no pursuit.
+- A force with no units loses at once, and two such forces count as both destroyed.
+- An unresolved battle counts toward the losses with those that it has had so far.
+- If several numbers of losses are equally likely, the smallest is reported.
+- A chance's last digit may be off by up to two, so that the total is exact and equal sides stay equal.
+- A target is compared with the chance rounded to four places, so 99.99996 reaches 100.
+- A misspelled or unknown member is refused, and never ignored.
+- There's no reply to a datagram that doesn't begin as a JSON object does, that has an `error` member,
+  or that's too short for its refusal to fit in four times its size.
+- A question gets `busy` if its socket already has 64 in progress, or if it isn't answered in 10 seconds.

@@ -65,8 +65,8 @@ pub fn search(battle: Battle, request: Request, work_limit: Int) -> Finding {
   try_in_turn(battle, request, kind, min(request.max_added, room), work_limit)
 }
 
-// More units can make things worse, as when they stand in front of better armor. So no number can
-// be skipped.
+// More units can make things worse, as when their deaths make the rest flee. So no number can be
+// skipped.
 fn try_in_turn(
   battle: Battle,
   request: Request,

@@ -157,7 +157,8 @@ fn Field.play_round(self, edit grid: List<Mass>, is_last_round: Bool, edit tally
   work
 }
 
-// `work` counts steps and not time, so it's the same on every run.
+// `work` counts steps and not time, so it's the same on every run. It leaves out what's done
+// before the first round, which the size of a force already bounds.
 pub data Fought { tally: Tally, work: Int }
 
 // Plays whole rounds until the battle has surely ended, or its work has reached `work_limit`. If
