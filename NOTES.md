@@ -27,7 +27,7 @@ SPEC.md is a brief, so these were decided without the owner.
 - A force with no units loses at once, and two such forces count as both destroyed.
 - An unresolved battle counts toward the losses with those that it has had so far.
 - If several numbers of losses are equally likely, the smallest is reported.
-- A chance's last digit may be off by up to two, so that the total is exact and equal sides stay equal.
+- A chance may be off by up to 0.000003, so that the total is exact and equal sides stay equal.
 - A target is compared with the chance rounded to four places, so 99.99996 reaches 100.
 - A misspelled or unknown member is refused, and never ignored.
 - There's no reply to a datagram that doesn't begin as a JSON object does, that has an `error` member,
