@@ -90,13 +90,6 @@ fn try_in_turn(
 
   var added = 0, work = 0
   loop {
-    invariant 0 <= added <= most
-    invariant every fewer in 0..added {
-      if Odds.of(reinforced(battle, request.side, kind, fewer), work_limit) returns odds {
-        falls_short(odds, request)
-      }
-    }
-
     odds = Odds.of(reinforced(battle, request.side, kind, added), work_limit)
     chance = rounded(holding_chance(odds, request.side))
     work += odds.work

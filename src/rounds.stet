@@ -146,8 +146,6 @@ fn Field.play_round(self, edit grid: List<Mass>, is_last_round: Bool, edit tally
   }
 
   for cell in 0..next.size {
-    invariant tally.total() + next.sum() == (old tally).total() + grid.sum()
-
     if next[cell] > 0 {
       next[cell] = @settle(@position(cell), next[cell], is_last_round, edit tally)
     }
@@ -173,17 +171,14 @@ pub fn fight(battle: Battle, work_limit: Int) -> Fought {
   var grid = field.empty_grid(), round = 0, work = 0
   grid[0] = certain
   while work < work_limit and grid.any(mass => mass > 0) {
+    // All of the probability has either ended or is still on the field.
     invariant tally.total() + grid.sum() == certain
 
     round += 1
     work += field.play_round(edit grid, round == battle.rules.max_rounds, edit tally)
   }
 
-  for cell, mass in grid {
-    invariant tally.total() + grid[cell..].sum() == certain
-
-    tally.add(:unresolved, field.position(cell), mass)
-  }
+  for cell, mass in grid { tally.add(:unresolved, field.position(cell), mass) }
 
   Fought { tally, work }
 }

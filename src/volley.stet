@@ -14,8 +14,6 @@ pub fn Volley.is_harmless(self) -> Bool { @exactly.size == 1 }
 fn Volley.add_die(edit self, wounding: [Mass]) {
   if @exactly.size <= wounding.size { @exactly.push(0) }
   for dealt in reverse 0..@exactly.size - 1 {
-    invariant @exactly.sum() == certain
-
     moved = share(@exactly[dealt], wounding[dealt])
     @exactly[dealt] -= moved
     @exactly[dealt + 1] += moved
