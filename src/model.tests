@@ -7,10 +7,27 @@ import ./tally { Outcome }
 data Unit { kind: Int, health: Int }
 type Line = List<Unit>
 
-pub data Verdict {
-  chances: Map<Outcome, F64> = Map(),
-  attacker_dead: List<F64>,  // The average for each kind.
-  defender_dead: List<F64>,
+pub data Dead {
+  by_kind: List<F64>,   // The average for each kind.
+  by_count: List<F64>,  // The chance of each number in all.
+}
+
+fn Dead.new(army: Army) -> Dead {
+  Dead {
+    by_kind: army.force.units.map(kind => F64(kind.count)),
+    by_count: List.filled(muster(army).size + 1, 0.0),
+  }
+}
+
+fn Dead.record(edit self, living: Line, chance: F64) {
+  for unit in living { @by_kind[unit.kind] -= chance }
+  @by_count[@by_count.size - 1 - living.size] += chance
+}
+
+pub data Verdict { chances: Map<Outcome, F64> = Map(), attacker_dead: Dead, defender_dead: Dead }
+
+pub fn Verdict.new(battle: Battle) -> Verdict {
+  Verdict { attacker_dead: Dead(battle.attacker), defender_dead: Dead(battle.defender) }
 }
 
 fn muster(army: Army) -> Line {
@@ -92,18 +109,14 @@ fn ending(battle: Battle, a: Line, d: Line, attacker_roll: Int, defender_roll: I
 
 fn Verdict.record(edit self, outcome: Outcome, a: Line, d: Line, chance: F64) {
   @chances.get_or_insert(outcome, 0.0) += chance
-  for unit in a { @attacker_dead[unit.kind] -= chance }
-  for unit in d { @defender_dead[unit.kind] -= chance }
+  @attacker_dead.record(a, chance)
+  @defender_dead.record(d, chance)
 }
 
 // Whatever is still on after `rounds` is a stalemate.
 pub fn play(battle: Battle, rounds: Int) -> Verdict {
   die = battle.rules.die
-  var verdict = Verdict {
-    attacker_dead: battle.attacker.force.units.map(kind => F64(kind.count)),
-    defender_dead: battle.defender.force.units.map(kind => F64(kind.count)),
-  }
-
+  var verdict = Verdict(battle)
   var clashes = Map<(Line, Line), List<(Line, Line, F64)>>(), going = Map<(Line, Line), F64>()
   going[(muster(battle.attacker), muster(battle.defender))] = 1.0
   for _ in 0..rounds {

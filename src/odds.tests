@@ -28,12 +28,16 @@ const tolerance = 0.000003  // In percentage points.
 
 fn points(odds: Odds, outcome: Outcome) -> F64 { F64(chance_of(odds.chances, outcome).units) / 1e6 }
 
-fn expect_close(losses: Losses, dead: [F64]) {
-  expect (F64(losses.average.units) - 100.0 * dead.sum()).abs() < 0.501
-  expect losses.by_kind.size == dead.size
+fn expect_close(losses: Losses, dead: model.Dead) {
+  expect (F64(losses.average.units) - 100.0 * dead.by_kind.sum()).abs() < 0.501
+  expect losses.by_kind.size == dead.by_kind.size
   for kind, average in losses.by_kind {
-    expect (F64(average.units) - 100.0 * dead[kind]).abs() < 0.501
+    expect (F64(average.units) - 100.0 * dead.by_kind[kind]).abs() < 0.501
   }
+
+  // Chances within a billionth of each other are a tie, which the smaller number wins.
+  expect losses.most_likely
+    == dead.by_count.find_where(chance => dead.by_count.all(other => other <= chance + 1e-9))
 }
 
 test "the odds are those of a plain model" (seed: u32) {
