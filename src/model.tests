@@ -4,8 +4,8 @@ import ./battle { Army, Battle, Side }
 import ./tally { Outcome }
 
 // The living units of one side, from front to back.
-data Unit { kind: Int, health: Int }
-type Line = List<Unit>
+pub data Unit { kind: Int, health: Int }
+pub type Line = List<Unit>
 
 pub data Dead {
   by_kind: List<F64>,   // The average for each kind.
@@ -30,7 +30,7 @@ pub fn Verdict.new(battle: Battle) -> Verdict {
   Verdict { attacker_dead: Dead(battle.attacker), defender_dead: Dead(battle.defender) }
 }
 
-fn muster(army: Army) -> Line {
+pub fn muster(army: Army) -> Line {
   var line = List<Unit>()
   for index, kind in army.force.units {
     for _ in 0..kind.count { line.push(Unit { kind: index, health: kind.health }) }
@@ -89,7 +89,7 @@ fn clash(battle: Battle, attackers: Line, defenders: Line) -> List<(Line, Line, 
   results
 }
 
-fn flees(army: Army, line: Line, roll: Int) -> Bool {
+pub fn flees(army: Army, line: Line, roll: Int) -> Bool {
   size = muster(army).size
   percent_lost = 100 * (size - line.size) / size
   percent_lost >= army.force.flee.at_losses and roll > army.force.flee.morale + army.ground.morale
@@ -107,7 +107,7 @@ fn ending(battle: Battle, a: Line, d: Line, attacker_roll: Int, defender_roll: I
   }
 }
 
-fn Verdict.record(edit self, outcome: Outcome, a: Line, d: Line, chance: F64) {
+pub fn Verdict.record(edit self, outcome: Outcome, a: Line, d: Line, chance: F64) {
   @chances.get_or_insert(outcome, 0.0) += chance
   @attacker_dead.record(a, chance)
   @defender_dead.record(d, chance)

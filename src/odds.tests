@@ -1,6 +1,7 @@
 import ./battle { Army, Flee, Force, Ground, Kind, Rules, max_force_health }
+import ./large_model
 import ./model
-import ./samples { chance_of, orc, plenty_of_work, small_battle, troll, versus }
+import ./samples { army, chance_of, large_battle, orc, plenty_of_work, small_battle, troll, versus }
 import ./tally { Outcome }
 
 test "the stronger army has the better odds, whichever side it's on" {
@@ -40,13 +41,8 @@ fn expect_close(losses: Losses, dead: model.Dead) {
     == dead.by_count.find_where(chance => dead.by_count.all(other => other <= chance + 1e-9))
 }
 
-test "the odds are those of a plain model" (seed: u32) {
-  set_time_limit(120s)
-  battle = small_battle(seed)
+fn expect_verdict(battle: Battle, verdict: model.Verdict) {
   odds = Odds.of(battle, plenty_of_work)
-
-  // A die that can wound does so at least once in 16 rolls, so by round 700 nothing more happens.
-  verdict = model.play(battle, battle.rules.max_rounds else 700)
   for outcome in Outcome.all {
     expected = 100.0 * (verdict.chances.get(outcome) else 0.0)
     expect (points(odds, outcome) - expected).abs() < tolerance
@@ -54,6 +50,78 @@ test "the odds are those of a plain model" (seed: u32) {
 
   expect_close(odds.attacker_losses, verdict.attacker_dead)
   expect_close(odds.defender_losses, verdict.defender_dead)
+}
+
+test "the odds are those of a plain model" (seed: u32) {
+  set_time_limit(120s)
+  battle = small_battle(seed)
+
+  // A die that can wound does so at least once in 16 rolls, so by round 700 nothing more happens.
+  expect_verdict(battle, model.play(battle, battle.rules.max_rounds else 700))
+}
+
+// The model's time grows with the positions that a battle can reach, so a full force either has a
+// small enemy or fights one round.
+table Shape      | health: (Int, Int) | max_rounds: Int? {
+  to_the_end     | (20, 20)           | none
+  a_few_rounds   | (16, 16)           | 4
+  many_on_few    | (100, 4)           | none
+  few_on_many    | (4, 100)           | none
+  opening_volley | (100, 100)         | 1
+}
+
+test "the odds of large battles, with any die, are those of a plain model" (
+  seed: u32,
+  shape: Shape,
+) {
+  set_time_limit(120s)
+  battle = large_battle(seed, shape.health, shape.max_rounds)
+  expect_verdict(battle, large_model.play(battle))
+}
+
+test "two full forces that fight to the end have the odds of a plain model" {
+  set_time_limit(120s)
+  pikes = Kind { name: "pike", count: 70, hit_on: 35, armor: 30 }
+  knights = Kind {
+    name: "knight",
+    count: 10,
+    hit_on: 20,
+    dice: 2,
+    health: 3,
+    armor: 60,
+    pierce: 15,
+  }
+
+  var battle = Battle {
+    attacker: army([pikes, knights], Ground { hit: -5, morale: 10 }),
+    defender: army([Kind { ..orc, count: 100, hit_on: 45, armor: 25 }], Ground { armor: 7 }),
+    rules: Rules { die: 100 },
+  }
+
+  battle.attacker.force.flee = Flee { at_losses: 60, morale: 70 }
+  expect_verdict(battle, large_model.play(battle))
+}
+
+test "what's unresolved covers all that the other chances are short of the model's" (
+  seed: u32,
+  work: u16,
+) {
+  set_time_limit(120s)
+  battle = large_battle(seed, (12, 12), max_rounds: none)
+  hurried = Odds.of(battle, 1 + Int(work))
+  verdict = large_model.play(battle)
+  for outcome in Outcome.all.filter(outcome => outcome != :unresolved) {
+    shortfall = 100.0 * (verdict.chances.get(outcome) else 0.0) - points(hurried, outcome)
+    expect -tolerance < shortfall < points(hurried, :unresolved) + 2.0 * tolerance
+  }
+}
+
+test "a battle that's cut short has the losses of the rounds that were played" (seed: u32) {
+  set_time_limit(120s)
+  hurried = Odds.of(large_battle(seed, (30, 30), max_rounds: none), work_limit: 1)
+  verdict = large_model.play(large_battle(seed, (30, 30), max_rounds: 1))
+  expect_close(hurried.attacker_losses, verdict.attacker_dead)
+  expect_close(hurried.defender_losses, verdict.defender_dead)
 }
 
 test "running out of work never overstates an outcome" (seed: u32, work: u8) {

@@ -1,6 +1,6 @@
 // Armies for the tests to fight with, and helpers that they share.
 import random
-import ./battle { Army, Battle, Flee, Force, Ground, Kind, Rules, Side }
+import ./battle { Army, Battle, Flee, Force, Ground, Kind, Rounds, Rules, Side }
 import ./chances { Chances, Percent }
 import ./tally { Outcome }
 
@@ -46,6 +46,47 @@ fn small_army(edit rng: random.Rng, die: Int) -> Army {
 
   flee = Flee { at_losses: min(25 * rng.below(7), 100), morale: rng.below(die + 1) }
   ground = Ground { hit: rng.below(3) - 1, armor: rng.below(3) - 1, morale: rng.below(3) - 1 }
+  Army { force: Force { units, flee }, ground }
+}
+
+// A battle with any die, and up to 12 kinds a side. Its numbers are drawn to suit the die, so that
+// most rolls matter. The attacker has at most `health.0` in all, and the defender `health.1`.
+pub fn large_battle(seed: u32, health: (Int, Int), max_rounds: Rounds?) -> Battle {
+  var rng = random.new(seed)
+  die = rng.choice([6, 10, 20, 100, rng.between(2, 100)]) else never
+  Battle {
+    attacker: large_army(edit rng, die, health.0),
+    defender: large_army(edit rng, die, health.1),
+    rules: Rules { die, max_rounds, first_strike: Side.all.get(rng.below(4)) },
+  }
+}
+
+fn large_army(edit rng: random.Rng, die: Int, most_health: Int) -> Army {
+  var units = List<Kind>(), room = most_health
+  for kinds_left in reverse 1..=min(rng.between(1, 12), most_health) {
+    share = if kinds_left == 1 { room } else { rng.between(0, 2 * room / (kinds_left + 1)) }
+    health = if rng.chance(0.6) { 1 } else { rng.between(1, max(share, 1)) }
+    units.push(Kind {
+      name: "kind {units.size}",
+      count: share / health,
+      hit_on: rng.between(1, die),
+      dice: rng.between(0, if rng.chance(0.2) { 10 } else { 3 }),
+      health,
+      armor: rng.between(0, die),
+      pierce: rng.between(0, die / 2),
+    })
+
+    room -= share / health * health
+  }
+
+  flee = Flee { at_losses: min(rng.below(150), 100), morale: rng.between(0, die) }
+  reach = 1 + die / 4
+  ground = Ground {
+    hit: rng.between(-reach, reach),
+    armor: rng.between(-reach, reach),
+    morale: rng.between(-reach, reach),
+  }
+
   Army { force: Force { units, flee }, ground }
 }
 
