@@ -41,12 +41,34 @@ pub fn Force.size(self) -> Int { @units.sum(kind => kind.count) }
 
 pub fn Force.health(self) -> Int { @units.sum(kind => kind.count * kind.health) }
 
-pub fn Force.dice(self) -> Int { @units.sum(kind => kind.count * kind.dice) }
+// The wounds that it takes to kill all that stand in front of this kind.
+pub spec fn Force.health_ahead_of(self, kind: Int) -> Int {
+  @units.first_items(kind).sum(ahead => ahead.count * ahead.health)
+}
+
+pub spec fn Force.dead_of_kind(self, kind: Int, wounds: Int) -> Int {
+  listed = @units.get(kind) else return 0
+  min(max(wounds - @health_ahead_of(kind), 0) / listed.health, listed.count)
+}
+
+pub spec fn Force.dead(self, wounds: Int) -> Int {
+  range_list(0, @units.size).sum(kind => @dead_of_kind(kind, wounds))
+}
 
 // How many of each kind this many wounds kill. A wounded unit fights on at full strength.
 pub fn Force.dead_by_kind(self, wounds: Int) -> List<Int> {
+  proved require wounds >= 0
+
+  claim result.size == @units.size
+  claim every kind in 0..@units.size { result[kind] == @dead_of_kind(kind, wounds) }
+  claim result.sum() == @dead(wounds) and 0 <= result.sum() <= @size()
+
   var dead = List<Int>(), unassigned = wounds
-  for kind in @units {
+  for at, kind in @units {
+    invariant dead.size == at and unassigned == max(wounds - @health_ahead_of(at), 0)
+    invariant every done in 0..at { dead[done] == @dead_of_kind(done, wounds) }
+    invariant 0 <= dead.sum() <= @units[..at].sum(done => done.count)
+
     taken = min(unassigned, kind.count * kind.health)
     dead.push(taken / kind.health)
     unassigned -= taken
@@ -55,7 +77,11 @@ pub fn Force.dead_by_kind(self, wounds: Int) -> List<Int> {
   dead
 }
 
-pub fn Force.survivors(self, wounds: Int) -> Int { @size() - @dead_by_kind(wounds).sum() }
+pub fn Force.survivors(self, wounds: Int) -> Int {
+  proved require wounds >= 0
+
+  @size() - @dead_by_kind(wounds).sum()
+}
 
 // What the terrain adds to one side's hit rolls, armor and morale.
 pub data Ground is Json { hit: Bonus = 0, armor: Bonus = 0, morale: Bonus = 0 }

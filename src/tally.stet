@@ -19,6 +19,11 @@ pub type Tally {
   pub readonly by_attacker_wounds: List<Mass>,
   pub readonly by_defender_wounds: List<Mass>,
 }
+  claim @by_outcome.size == Outcome.all.size
+
+  // Whatever has an outcome counts once toward each side's losses.
+  claim @by_attacker_wounds.sum() == @by_outcome.sum()
+  claim @by_defender_wounds.sum() == @by_outcome.sum()
 
 pub fn Tally.new(attacker_health: Int, defender_health: Int) -> Tally {
   claim result.total() == 0
