@@ -1,6 +1,7 @@
 // Rounds a tally to the percentages that are reported.
 import decimal
 import json { Json }
+import ./mass { certain }
 import ./tally { Tally }
 
 pub type Points = Decimal(6)
@@ -35,7 +36,23 @@ pub Chances is Json
 const step = 2
 const steps_in_all = 100_000_000 / step
 
+// Less than three millionths of a point from the mass, and exactly 0 if that is.
+spec fn shows(chance: Percent, mass: Int) -> Bool {
+  (chance.units * certain - 100_000_000 * mass).abs() < 3 * certain and (mass > 0 or chance == 0)
+}
+
 pub fn Chances.of(tally: Tally) -> Chances {
+  proved require tally.total() == certain
+
+  claim shows(result.attacker_victory, tally.get(:attacker_victory))
+  claim shows(result.defender_victory, tally.get(:defender_victory))
+  claim shows(result.attacker_retreat, tally.get(:attacker_retreat))
+  claim shows(result.defender_retreat, tally.get(:defender_retreat))
+  claim shows(result.both_retreat, tally.get(:both_retreat))
+  claim shows(result.both_destroyed, tally.get(:both_destroyed))
+  claim shows(result.stalemate, tally.get(:stalemate))
+  claim shows(result.unresolved, tally.get(:unresolved))
+
   victories = (tally.get(:attacker_victory), tally.get(:defender_victory))
   retreats = (tally.get(:attacker_retreat), tally.get(:defender_retreat))
   masses = [
@@ -64,12 +81,39 @@ pub fn Chances.of(tally: Tally) -> Chances {
 fn percent(steps: Int) -> Percent { Points.units(steps * step) }
 
 fn split_pair(steps: Int, first_mass: Int, second_mass: Int) -> (Percent, Percent) {
+  proved require first_mass >= 0, second_mass >= 0, steps >= 0
+  proved require (steps * certain - steps_in_all * (first_mass + second_mass)).abs() < certain
+
   claim result.0.units + result.1.units == steps * step
+  claim shows(result.0, first_mass) and shows(result.1, second_mass)
 
   if steps == 0 { return (0, 0) }
   first = percent(steps).mul_div(first_mass, first_mass + second_mass, :half_even)
     else panic("only a possible outcome is given steps")
+  proof rounding_twice_stays_close(steps, first.units, first_mass, first_mass + second_mass)
+  proof rounding_twice_stays_close(
+    steps,
+    steps * step - first.units,
+    second_mass,
+    first_mass + second_mass,
+  )
   (first, percent(steps) - first)
+}
+
+// A pair is under one step from its mass, and its split adds at most half a millionth.
+proof fn rounding_twice_stays_close(steps: Int, units: Int, mass: Int, pair_mass: Int) {
+  require 0 <= mass <= pair_mass, pair_mass > 0
+  require (steps * certain - steps_in_all * pair_mass).abs() < certain
+  require 2 * (units * pair_mass - steps * step * mass).abs() <= pair_mass
+
+  claim (units * certain - 100_000_000 * mass).abs() < 3 * certain
+
+  spec pair_error = steps * certain - steps_in_all * pair_mass
+  spec error = units * certain - 100_000_000 * mass
+  prove -certain * mass <= pair_error * mass <= certain * mass
+  prove error * pair_mass
+    == certain * (units * pair_mass - steps * step * mass) + step * pair_error * mass
+  prove -3 * certain * pair_mass < error * pair_mass < 3 * certain * pair_mass
 }
 
 pub fn Chances.swapped(self) -> Chances {

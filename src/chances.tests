@@ -1,4 +1,3 @@
-import ./mass { certain }
 import ./samples { chance_of }
 import ./tally { Outcome, Position }
 

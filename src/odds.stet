@@ -18,6 +18,8 @@ fn Odds.swapped(self) -> Odds {
 // The rounds take the attacker's dice first, which tilts their rounding and their count of work. So
 // a battle and its mirror image are both fought the same way round, and one has its odds swapped.
 pub fn Odds.of(battle: Battle, work_limit: Int) -> Odds {
+  claim result.chances.unresolved == 0 or result.work >= work_limit
+
   if battle.attacker == battle.defender and battle.rules.first_strike is none {
     odds = fight_as_given(battle, work_limit)
     Odds { ..odds, chances: odds.chances.evened(), defender_losses: odds.attacker_losses }

@@ -104,6 +104,7 @@ fn Field.is_deadlocked(self, at: Position) -> Bool {
 // Tallies the part of `mass` in which either side flees, and returns the rest.
 fn Field.roll_to_flee(self, at: Position, mass: Mass, edit tally: Tally) -> Mass {
   claim tally.total() + result == (old tally).total() + mass
+  claim tally.get(:unresolved) == (old tally).get(:unresolved)
 
   // It's the part that stays that is rounded down, or the last specks of it would stay forever.
   attacker_holds = share(mass, @attacker.holding[at.attacker])
@@ -119,6 +120,7 @@ fn Field.roll_to_flee(self, at: Position, mass: Mass, edit tally: Tally) -> Mass
 // Tallies the part of `mass` that ends at this position after a round, and returns the rest.
 fn Field.settle(self, at: Position, mass: Mass, is_last_round: Bool, edit tally: Tally) -> Mass {
   claim tally.total() + result == (old tally).total() + mass
+  claim tally.get(:unresolved) == (old tally).get(:unresolved)
 
   if @destruction(at) is some(outcome) {
     tally.add(outcome, at, mass)
@@ -137,6 +139,7 @@ fn Field.settle(self, at: Position, mass: Mass, is_last_round: Bool, edit tally:
 // Plays a round from every position in the grid. Returns the work it took.
 fn Field.play_round(self, edit grid: List<Mass>, is_last_round: Bool, edit tally: Tally) -> Int {
   claim tally.total() + grid.sum() == (old tally).total() + (old grid).sum()
+  claim tally.get(:unresolved) == (old tally).get(:unresolved)
 
   var next = @empty_grid(), work = grid.size
   for cell, mass in grid {
@@ -155,6 +158,14 @@ fn Field.play_round(self, edit grid: List<Mass>, is_last_round: Bool, edit tally
   work
 }
 
+// Tallies what's still being fought. None of it counts toward any other outcome.
+fn Field.abandon(self, grid: [Mass], edit tally: Tally) {
+  claim tally.total() == (old tally).total() + grid.sum()
+  claim tally.get(:unresolved) == (old tally).get(:unresolved) + grid.sum()
+
+  for cell, mass in grid { tally.add(:unresolved, @position(cell), mass) }
+}
+
 // `work` counts steps and not time, so it's the same on every run. It leaves out what's done
 // before the first round, which the size of a force already bounds.
 pub data Fought { tally: Tally, work: Int }
@@ -165,6 +176,7 @@ pub fn fight(battle: Battle, work_limit: Int) -> Fought {
   proved require battle.rules.first_strike != :defender
 
   claim result.tally.total() == certain
+  claim result.tally.get(:unresolved) == 0 or result.work >= work_limit
 
   field = Field(battle)
   var tally = Tally(field.attacker.health, field.defender.health)
@@ -173,12 +185,12 @@ pub fn fight(battle: Battle, work_limit: Int) -> Fought {
   while work < work_limit and grid.any(mass => mass > 0) {
     // All of the probability has either ended or is still on the field.
     invariant tally.total() + grid.sum() == certain
+    invariant tally.get(:unresolved) == 0
 
     round += 1
     work += field.play_round(edit grid, round == battle.rules.max_rounds, edit tally)
   }
 
-  for cell, mass in grid { tally.add(:unresolved, field.position(cell), mass) }
-
+  field.abandon(grid, edit tally)
   Fought { tally, work }
 }

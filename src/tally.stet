@@ -26,7 +26,7 @@ pub type Tally {
   claim @by_defender_wounds.sum() == @by_outcome.sum()
 
 pub fn Tally.new(attacker_health: Int, defender_health: Int) -> Tally {
-  claim result.total() == 0
+  claim result.total() == 0 and result.get(:unresolved) == 0
 
   Tally {
     by_outcome: List<Mass>.filled(Outcome.all.size, 0),
@@ -41,6 +41,9 @@ pub fn Tally.get(self, outcome: Outcome) -> Mass { @by_outcome[Int(outcome)] }
 
 pub fn Tally.add(edit self, outcome: Outcome, at: Position, mass: Mass) {
   claim @total() == (old self).total() + mass
+  claim every other: Outcome {
+    @get(other) == (old self).get(other) + if other == outcome { mass } else { 0 }
+  }
 
   @by_outcome[Int(outcome)] += mass
   @by_attacker_wounds[at.attacker] += mass
