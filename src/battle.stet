@@ -39,7 +39,11 @@ pub data Force is Json { units: List<Kind>, flee: Flee = Flee { at_losses: 100 }
 
 pub fn Force.size(self) -> Int { @units.sum(kind => kind.count) }
 
-pub fn Force.health(self) -> Int { @units.sum(kind => kind.count * kind.health) }
+pub fn Force.health(self) -> Int {
+  claim 0 <= result <= max_force_health
+
+  @units.sum(kind => kind.count * kind.health)
+}
 
 // The wounds that it takes to kill all that stand in front of this kind.
 pub spec fn Force.health_ahead_of(self, kind: Int) -> Int {

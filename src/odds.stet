@@ -3,6 +3,7 @@ import ./battle { Battle }
 import ./chances { Chances }
 import ./losses { Losses }
 import ./rounds
+import ./effort { max_round_work }
 
 pub data Odds { chances: Chances, attacker_losses: Losses, defender_losses: Losses, work: Int }
 
@@ -18,6 +19,7 @@ fn Odds.swapped(self) -> Odds {
 // The rounds take the attacker's dice first, which tilts their rounding and their count of work. So
 // a battle and its mirror image are both fought the same way round, and one has its odds swapped.
 pub fn Odds.of(battle: Battle, work_limit: Int) -> Odds {
+  claim 0 <= result.work < max(work_limit, 1) + max_round_work
   claim result.chances.unresolved == 0 or result.work >= work_limit
 
   if battle.attacker == battle.defender and battle.rules.first_strike is none {

@@ -2,10 +2,11 @@
 //
 // Wounds always go to the unit in front, so the two sides' totals of wounds are the whole state of
 // a battle. A grid holds the probability of each such position.
-import ./battle { Army, Battle, Faces }
+import ./battle { Army, Battle, Faces, max_force_health }
 import ./mass { Mass, Splitter, certain, ratio, share }
 import ./tally { Outcome, Position, Tally }
 import ./volley { Volley, Volleys }
+import ./effort { all_cells, exchange_work, max_round_work, next_cell, round_work, work_before }
 
 // An army, with what can be worked out before the first round.
 type Fighter {
@@ -16,6 +17,9 @@ type Fighter {
 }
 
 fn Fighter.new(die: Faces, army: Army, enemy: Army) -> Fighter {
+  claim result.health == army.force.health()
+  claim result.volleys.target_health() == enemy.force.health()
+
   health = army.force.health()
   survivors = List.filled_by(health + 1, wounds => army.force.survivors(wounds))
   holding = survivors.map(left => ratio(army.holding_faces(die, left), die))
@@ -31,8 +35,14 @@ fn Fighter.is_stuck(self, own_wounds: Int, enemy_wounds: Int) -> Bool {
 }
 
 type Field { attacker: Fighter, defender: Fighter, attacker_strikes_first: Bool }
+  claim 0 <= @attacker.health <= max_force_health and 0 <= @defender.health <= max_force_health
+  claim @attacker.volleys.target_health() == @defender.health
+  claim @defender.volleys.target_health() == @attacker.health
 
 fn Field.new(battle: Battle) -> Field {
+  claim result.attacker.health == battle.attacker.force.health()
+  claim result.defender.health == battle.defender.force.health()
+
   Field {
     attacker: Fighter(battle.rules.die, battle.attacker, battle.defender),
     defender: Fighter(battle.rules.die, battle.defender, battle.attacker),
@@ -43,19 +53,27 @@ fn Field.new(battle: Battle) -> Field {
 // The grid has a row for each number of wounds on the defender.
 fn Field.row_size(self) -> Int { @attacker.health + 1 }
 
+spec fn Field.cells(self) -> Int { (@attacker.health + 1) * (@defender.health + 1) }
+
 fn Field.empty_grid(self) -> List<Mass> {
-  claim result.sum() == 0
+  claim result.size == @cells() and result.sum() == 0
 
   List<Mass>.filled(@row_size() * (@defender.health + 1), 0)
 }
 
+spec fn Field.has(self, at: Position) -> Bool {
+  0 <= at.attacker <= @attacker.health and 0 <= at.defender <= @defender.health
+}
+
 fn Field.position(self, cell: Int) -> Position {
+  claim if 0 <= cell < @cells() { @has(result) }
+
   Position { attacker: cell % @row_size(), defender: cell / @row_size() }
 }
 
 // Shares out `mass` among the cells from `start` on, by the number of wounds that the volley deals.
 fn spread(mass: Mass, volley: Volley, edit grid: List<Mass>, start: Int) {
-  claim grid.sum() == (old grid).sum() + mass
+  claim grid.size == (old grid).size and grid.sum() == (old grid).sum() + mass
 
   var splitter = Splitter(mass)
   for dealt, chance in volley.exactly {
@@ -68,13 +86,17 @@ fn spread(mass: Mass, volley: Volley, edit grid: List<Mass>, start: Int) {
 
 // Rolls both sides' dice from one position, into the next round's grid. Returns the work it took.
 fn Field.exchange(self, at: Position, mass: Mass, edit next: List<Mass>) -> Int {
-  claim next.sum() == (old next).sum() + mass
+  proved require @has(at)
+
+  claim next.size == (old next).size and next.sum() == (old next).sum() + mass
+  claim 0 <= result <= exchange_work(@attacker.health - at.attacker, @defender.health - at.defender)
 
   attack = @attacker.volley(at.attacker, at.defender)
   var splitter = Splitter(mass), work = attack.exactly.size
   for dealt, chance in attack.exactly {
     invariant splitter.whole == mass and splitter.chances == attack.exactly[..dealt].sum()
     invariant next.sum() == (old next).sum() + splitter.given
+    invariant 0 <= work <= attack.exactly.size + dealt * (@attacker.health - at.attacker + 1)
 
     part = splitter.part(chance)
     if part == 0 { continue }
@@ -138,13 +160,19 @@ fn Field.settle(self, at: Position, mass: Mass, is_last_round: Bool, edit tally:
 
 // Plays a round from every position in the grid. Returns the work it took.
 fn Field.play_round(self, edit grid: List<Mass>, is_last_round: Bool, edit tally: Tally) -> Int {
+  proved require grid.size == @cells()
+
+  claim grid.size == @cells()
+  claim @cells() <= result <= round_work(@attacker.health, @defender.health) <= max_round_work
   claim tally.total() + grid.sum() == (old tally).total() + (old grid).sum()
   claim tally.get(:unresolved) == (old tally).get(:unresolved)
 
   var next = @empty_grid(), work = grid.size
   for cell, mass in grid {
-    invariant next.sum() == grid[..cell].sum()
+    invariant next.size == @cells() and next.sum() == grid[..cell].sum()
+    invariant @cells() <= work <= @cells() + work_before(cell, @attacker.health, @defender.health)
 
+    proof next_cell(cell, @attacker.health, @defender.health)
     if mass > 0 { work += @exchange(@position(cell), mass, edit next) }
   }
 
@@ -154,6 +182,7 @@ fn Field.play_round(self, edit grid: List<Mass>, is_last_round: Bool, edit tally
     }
   }
 
+  proof all_cells(@attacker.health, @defender.health)
   grid = next
   work
 }
@@ -175,6 +204,8 @@ pub data Fought { tally: Tally, work: Int }
 pub fn fight(battle: Battle, work_limit: Int) -> Fought {
   proved require battle.rules.first_strike != :defender
 
+  claim terminates
+  claim 0 <= result.work < max(work_limit, 1) + max_round_work
   claim result.tally.total() == certain
   claim result.tally.get(:unresolved) == 0 or result.work >= work_limit
 
@@ -186,6 +217,8 @@ pub fn fight(battle: Battle, work_limit: Int) -> Fought {
     // All of the probability has either ended or is still on the field.
     invariant tally.total() + grid.sum() == certain
     invariant tally.get(:unresolved) == 0
+    invariant grid.size == field.cells() and 0 <= work < max(work_limit, 1) + max_round_work
+    decreases work_limit - work
 
     round += 1
     work += field.play_round(edit grid, round == battle.rules.max_rounds, edit tally)
