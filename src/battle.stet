@@ -37,7 +37,11 @@ pub data Force is Json { units: List<Kind>, flee: Flee = Flee { at_losses: 100 }
     units.sum(kind => kind.count * kind.health) <= max_force_health,
     "can't have more than 100 health in all"
 
-pub fn Force.size(self) -> Int { @units.sum(kind => kind.count) }
+pub fn Force.size(self) -> Int {
+  claim 0 <= result <= @health()
+
+  @units.sum(kind => kind.count)
+}
 
 pub fn Force.health(self) -> Int {
   claim 0 <= result <= max_force_health
@@ -60,14 +64,14 @@ pub spec fn Force.dead(self, wounds: Int) -> Int {
 }
 
 // How many of each kind this many wounds kill. A wounded unit fights on at full strength.
-pub fn Force.dead_by_kind(self, wounds: Int) -> List<Int> {
+pub fn Force.dead_by_kind(self, wounds: Int) -> List<Count> {
   proved require wounds >= 0
 
   claim result.size == @units.size
   claim every kind in 0..@units.size { result[kind] == @dead_of_kind(kind, wounds) }
-  claim result.sum() == @dead(wounds) and 0 <= result.sum() <= @size()
+  claim result.sum() == @dead(wounds) and result.sum() <= @size()
 
-  var dead = List<Int>(), unassigned = wounds
+  var dead = List<Count>(), unassigned = wounds
   for at, kind in @units {
     invariant dead.size == at and unassigned == max(wounds - @health_ahead_of(at), 0)
     invariant every done in 0..at { dead[done] == @dead_of_kind(done, wounds) }
@@ -81,8 +85,10 @@ pub fn Force.dead_by_kind(self, wounds: Int) -> List<Int> {
   dead
 }
 
-pub fn Force.survivors(self, wounds: Int) -> Int {
+pub fn Force.survivors(self, wounds: Int) -> Count {
   proved require wounds >= 0
+
+  claim result <= @size()
 
   @size() - @dead_by_kind(wounds).sum()
 }
@@ -97,7 +103,7 @@ pub data Army { force: Force, ground: Ground = Ground {} }
 
 // How many faces of the die keep the army on the field, after a round that leaves it these
 // survivors.
-pub fn Army.holding_faces(self, die: Faces, survivors: Int) -> Int {
+pub fn Army.holding_faces(self, die: Faces, survivors: Count) -> Int {
   size = @force.size()
   if (size - survivors) * 100 < @force.flee.at_losses * size { return die }
   faces_up_to(die, @force.flee.morale + @ground.morale)

@@ -44,6 +44,7 @@ spec fn shows(chance: Percent, mass: Int) -> Bool {
 pub fn Chances.of(tally: Tally) -> Chances {
   proved require tally.total() == certain
 
+  claim never panics
   claim shows(result.attacker_victory, tally.get(:attacker_victory))
   claim shows(result.defender_victory, tally.get(:defender_victory))
   claim shows(result.attacker_retreat, tally.get(:attacker_retreat))
@@ -81,9 +82,10 @@ pub fn Chances.of(tally: Tally) -> Chances {
 fn percent(steps: Int) -> Percent { Points.units(steps * step) }
 
 fn split_pair(steps: Int, first_mass: Int, second_mass: Int) -> (Percent, Percent) {
-  proved require first_mass >= 0, second_mass >= 0, steps >= 0
+  proved require first_mass >= 0, second_mass >= 0, first_mass + second_mass <= certain
   proved require (steps * certain - steps_in_all * (first_mass + second_mass)).abs() < certain
 
+  claim never panics
   claim result.0.units + result.1.units == steps * step
   claim shows(result.0, first_mass) and shows(result.1, second_mass)
 

@@ -1,6 +1,6 @@
 // How many units a side can expect to lose.
 import json { Json }
-import ./battle { Force }
+import ./battle { Count, Force, max_force_health }
 import ./mass { Mass, certain }
 
 pub type Average = Decimal(2)
@@ -10,6 +10,9 @@ pub data Losses is Json {
   most_likely: Int,        // The smallest, if several numbers are equally likely.
   by_kind: List<Average>,  // In the order that the force lists them.
 }
+
+// A sum of counts, each times its mass.
+type Weighted = Int where 0 <= it <= max_force_health * certain
 
 // The rounds' own rounding moves less than this, and shouldn't decide a tie.
 const noise = certain / 1_000_000_000
@@ -39,6 +42,7 @@ pub fn Losses.of(force: Force, by_wounds: [Mass]) -> Losses {
   // The losses account for all of the probability.
   proved require by_wounds.sum() == certain
 
+  claim never panics
   claim is_rounding_of(result.average, mean_dead(force, by_wounds))
   claim result.by_kind.size == force.units.size
   claim every kind in 0..force.units.size {
@@ -53,7 +57,7 @@ pub fn Losses.of(force: Force, by_wounds: [Mass]) -> Losses {
   }
 
   var by_count = List<Mass>.filled(force.size() + 1, 0)
-  var by_kind = List.filled(force.units.size, 0)
+  var by_kind = List<Weighted>.filled(force.units.size, 0)
   for wounds, mass in by_wounds {
     invariant by_count.size == force.size() + 1 and by_kind.size == force.units.size
     invariant every count in 0..by_count.size {
@@ -64,10 +68,13 @@ pub fn Losses.of(force: Force, by_wounds: [Mass]) -> Losses {
       by_kind[kind] == mean_dead_of_kind(kind, force, by_wounds[..wounds])
     }
 
+    invariant by_count.sum() == by_wounds[..wounds].sum()
+    invariant by_kind.sum() <= max_force_health * by_wounds[..wounds].sum()
     invariant by_kind.sum() == mean_dead(force, by_wounds[..wounds])
 
     dead = force.dead_by_kind(wounds)
     by_count[dead.sum()] += mass
+    prove dead.sum() * mass <= max_force_health * mass
     add_weighted(edit by_kind, dead, mass)
   }
 
@@ -80,9 +87,11 @@ pub fn Losses.of(force: Force, by_wounds: [Mass]) -> Losses {
   }
 }
 
-fn add_weighted(edit totals: List<Int>, counts: [Int], mass: Mass) {
+fn add_weighted(edit totals: List<Weighted>, counts: [Count], mass: Mass) {
   proved require totals.size == counts.size
+  proved require totals.sum() + counts.sum() * mass <= max_force_health * certain
 
+  claim never panics
   claim totals.size == counts.size
   claim every at in 0..counts.size { totals[at] == (old totals)[at] + counts[at] * mass }
   claim totals.sum() == (old totals).sum() + counts.sum() * mass
@@ -94,8 +103,9 @@ fn add_weighted(edit totals: List<Int>, counts: [Int], mass: Mass) {
   }
 }
 
-// Rounds a sum of counts, each times its mass. A half goes up.
-fn average(weighted: Int) -> Average {
+// A half goes up.
+fn average(weighted: Weighted) -> Average {
+  claim never panics
   claim is_rounding_of(result, weighted)
 
   Average.from_ratio(weighted + noise, certain, :half_up) else panic("a force is small")

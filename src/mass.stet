@@ -32,11 +32,15 @@ pub type Splitter {
   pub readonly chances: Mass = 0,
   pub readonly given: Mass = 0,
 }
+  claim @given == share(@whole, @chances)
   claim if @chances == certain { @given == @whole }
 
 pub fn Splitter.new(whole: Mass) -> Splitter { Splitter { whole } }
 
 pub fn Splitter.part(edit self, chance: Mass) -> Mass {
+  proved require @chances + chance <= certain
+
+  claim never panics
   claim @whole == old @whole and @chances == old @chances + chance
   claim @given == old @given + result
 

@@ -18,7 +18,9 @@ fn Odds.swapped(self) -> Odds {
 
 // The rounds take the attacker's dice first, which tilts their rounding and their count of work. So
 // a battle and its mirror image are both fought the same way round, and one has its odds swapped.
-pub fn Odds.of(battle: Battle, work_limit: Int) -> Odds {
+pub fn Odds.of(battle: Battle, work_limit: Size) -> Odds {
+  claim never panics
+  claim terminates
   claim 0 <= result.work < max(work_limit, 1) + max_round_work
   claim result.chances.unresolved == 0 or result.work >= work_limit
 
@@ -37,7 +39,7 @@ fn attacker_leads(battle: Battle) -> Bool {
   side == :attacker
 }
 
-fn fight_as_given(battle: Battle, work_limit: Int) -> Odds {
+fn fight_as_given(battle: Battle, work_limit: Size) -> Odds {
   proved require battle.rules.first_strike != :defender
 
   fought = rounds.fight(battle, work_limit)
@@ -63,7 +65,7 @@ spec fn are_mirrored(a: Odds, b: Odds) -> Bool {
     and a.defender_losses == b.attacker_losses
 }
 
-pub proof fn swapping_the_armies_swaps_their_odds(a: Battle, b: Battle, work_limit: Int) {
+pub proof fn swapping_the_armies_swaps_their_odds(a: Battle, b: Battle, work_limit: Size) {
   require a.attacker == b.defender, a.defender == b.attacker, a.rules == b.rules
   require a.rules.first_strike is none
 

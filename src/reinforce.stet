@@ -57,7 +57,7 @@ fn falls_short(odds: Odds, request: Request) -> Bool {
 }
 
 // Fails unless the side has exactly one kind of unit with the name that's asked for.
-pub fn search(battle: Battle, request: Request, work_limit: Int) -> Finding {
+pub fn search(battle: Battle, request: Request, work_limit: Size) -> Finding {
   force = army_on(battle, request.side).force
   kind = force.units.find_where(listed => listed.name == request.unit) else fail UnclearUnit {}
   if force.units.count(listed => listed.name == request.unit) > 1 { fail UnclearUnit {} }
@@ -72,7 +72,7 @@ fn try_in_turn(
   request: Request,
   kind: Int,
   most: Count,
-  work_limit: Int,
+  work_limit: Size,
 ) -> Finding {
   claim result.odds == Odds.of(reinforced(battle, request.side, kind, result.added), work_limit)
   claim (result.status == :reached)

@@ -4,7 +4,7 @@ import ./samples { army, orc, plenty_of_work, small_battle, troll, versus }
 
 fn orcs_for(target: TargetPercent) -> Request { Request { side: :attacker, unit: "orc", target } }
 
-fn outcome(battle: Battle, request: Request, work_limit: Int = plenty_of_work) -> (Status, Int) {
+fn outcome(battle: Battle, request: Request, work_limit: Size = plenty_of_work) -> (Status, Int) {
   found = search(battle, request, work_limit)
   (found.status, found.added)
 }

@@ -2,7 +2,7 @@
 //
 // Wounds always go to the unit in front, so the two sides' totals of wounds are the whole state of
 // a battle. A grid holds the probability of each such position.
-import ./battle { Army, Battle, Faces, max_force_health }
+import ./battle { Army, Battle, Count, Faces, max_force_health }
 import ./mass { Mass, Splitter, certain, ratio, share }
 import ./tally { Outcome, Position, Tally }
 import ./volley { Volley, Volleys }
@@ -11,12 +11,15 @@ import ./effort { all_cells, exchange_work, max_round_work, next_cell, round_wor
 // An army, with what can be worked out before the first round.
 type Fighter {
   health: Int,
-  survivors: List<Int>,  // For each number of wounds.
-  holding: List<Mass>,   // The chance of not fleeing after a round, for each number of wounds.
+  survivors: List<Count>,  // For each number of wounds.
+  holding: List<Mass>,     // The chance of not fleeing after a round, for each number of wounds.
   volleys: Volleys,
 }
+  claim @survivors.size == @health + 1 and @holding.size == @health + 1
+  claim every left in @survivors { 0 <= left <= @volleys.shooters() }
 
 fn Fighter.new(die: Faces, army: Army, enemy: Army) -> Fighter {
+  claim never panics
   claim result.health == army.force.health()
   claim result.volleys.target_health() == enemy.force.health()
 
@@ -27,10 +30,14 @@ fn Fighter.new(die: Faces, army: Army, enemy: Army) -> Fighter {
 }
 
 fn Fighter.volley(self, own_wounds: Int, enemy_wounds: Int) -> read Volley {
+  proved require 0 <= own_wounds <= @health, 0 <= enemy_wounds <= @volleys.target_health()
+
   @volleys.get(@survivors[own_wounds], enemy_wounds)
 }
 
 fn Fighter.is_stuck(self, own_wounds: Int, enemy_wounds: Int) -> Bool {
+  proved require 0 <= own_wounds <= @health, 0 <= enemy_wounds <= @volleys.target_health()
+
   @holding[own_wounds] == certain and @volley(own_wounds, enemy_wounds).is_harmless()
 }
 
@@ -65,6 +72,10 @@ spec fn Field.has(self, at: Position) -> Bool {
   0 <= at.attacker <= @attacker.health and 0 <= at.defender <= @defender.health
 }
 
+spec fn Field.fits(self, tally: Tally) -> Bool {
+  tally.extent() == (@attacker.health, @defender.health)
+}
+
 fn Field.position(self, cell: Int) -> Position {
   claim if 0 <= cell < @cells() { @has(result) }
 
@@ -73,6 +84,9 @@ fn Field.position(self, cell: Int) -> Position {
 
 // Shares out `mass` among the cells from `start` on, by the number of wounds that the volley deals.
 fn spread(mass: Mass, volley: Volley, edit grid: List<Mass>, start: Int) {
+  proved require 0 <= start, start + volley.exactly.size <= grid.size, grid.sum() + mass <= certain
+
+  claim never panics
   claim grid.size == (old grid).size and grid.sum() == (old grid).sum() + mass
 
   var splitter = Splitter(mass)
@@ -86,8 +100,9 @@ fn spread(mass: Mass, volley: Volley, edit grid: List<Mass>, start: Int) {
 
 // Rolls both sides' dice from one position, into the next round's grid. Returns the work it took.
 fn Field.exchange(self, at: Position, mass: Mass, edit next: List<Mass>) -> Int {
-  proved require @has(at)
+  proved require @has(at), next.size == @cells(), next.sum() + mass <= certain
 
+  claim never panics
   claim next.size == (old next).size and next.sum() == (old next).sum() + mass
   claim 0 <= result <= exchange_work(@attacker.health - at.attacker, @defender.health - at.defender)
 
@@ -120,11 +135,17 @@ fn Field.destruction(self, at: Position) -> Outcome? {
 
 // Whether no later round could change anything.
 fn Field.is_deadlocked(self, at: Position) -> Bool {
+  proved require @has(at)
+
   @attacker.is_stuck(at.attacker, at.defender) and @defender.is_stuck(at.defender, at.attacker)
 }
 
 // Tallies the part of `mass` in which either side flees, and returns the rest.
 fn Field.roll_to_flee(self, at: Position, mass: Mass, edit tally: Tally) -> Mass {
+  proved require @has(at), @fits(tally), tally.total() + mass <= certain
+
+  claim never panics
+  claim @fits(tally)
   claim tally.total() + result == (old tally).total() + mass
   claim tally.get(:unresolved) == (old tally).get(:unresolved)
 
@@ -141,6 +162,10 @@ fn Field.roll_to_flee(self, at: Position, mass: Mass, edit tally: Tally) -> Mass
 
 // Tallies the part of `mass` that ends at this position after a round, and returns the rest.
 fn Field.settle(self, at: Position, mass: Mass, is_last_round: Bool, edit tally: Tally) -> Mass {
+  proved require @has(at), @fits(tally), tally.total() + mass <= certain
+
+  claim never panics
+  claim @fits(tally)
   claim tally.total() + result == (old tally).total() + mass
   claim tally.get(:unresolved) == (old tally).get(:unresolved)
 
@@ -160,9 +185,11 @@ fn Field.settle(self, at: Position, mass: Mass, is_last_round: Bool, edit tally:
 
 // Plays a round from every position in the grid. Returns the work it took.
 fn Field.play_round(self, edit grid: List<Mass>, is_last_round: Bool, edit tally: Tally) -> Int {
-  proved require grid.size == @cells()
+  proved require grid.size == @cells(), @fits(tally), tally.total() + grid.sum() <= certain
 
-  claim grid.size == @cells()
+  claim never panics
+  claim terminates
+  claim grid.size == @cells() and @fits(tally)
   claim @cells() <= result <= round_work(@attacker.health, @defender.health) <= max_round_work
   claim tally.total() + grid.sum() == (old tally).total() + (old grid).sum()
   claim tally.get(:unresolved) == (old tally).get(:unresolved)
@@ -171,12 +198,16 @@ fn Field.play_round(self, edit grid: List<Mass>, is_last_round: Bool, edit tally
   for cell, mass in grid {
     invariant next.size == @cells() and next.sum() == grid[..cell].sum()
     invariant @cells() <= work <= @cells() + work_before(cell, @attacker.health, @defender.health)
+    invariant work <= @cells() + cell * exchange_work(max_force_health, max_force_health)
 
     proof next_cell(cell, @attacker.health, @defender.health)
     if mass > 0 { work += @exchange(@position(cell), mass, edit next) }
   }
 
   for cell in 0..next.size {
+    invariant next.size == @cells() and @fits(tally)
+    invariant tally.total() + next.sum() == (old tally).total() + grid.sum()
+
     if next[cell] > 0 {
       next[cell] = @settle(@position(cell), next[cell], is_last_round, edit tally)
     }
@@ -189,6 +220,10 @@ fn Field.play_round(self, edit grid: List<Mass>, is_last_round: Bool, edit tally
 
 // Tallies what's still being fought. None of it counts toward any other outcome.
 fn Field.abandon(self, grid: [Mass], edit tally: Tally) {
+  proved require grid.size == @cells(), @fits(tally), tally.total() + grid.sum() <= certain
+
+  claim never panics
+  claim @fits(tally)
   claim tally.total() == (old tally).total() + grid.sum()
   claim tally.get(:unresolved) == (old tally).get(:unresolved) + grid.sum()
 
@@ -201,9 +236,10 @@ pub data Fought { tally: Tally, work: Int }
 
 // Plays whole rounds until the battle has surely ended, or its work has reached `work_limit`. If
 // the defender strikes first, swap the battle.
-pub fn fight(battle: Battle, work_limit: Int) -> Fought {
+pub fn fight(battle: Battle, work_limit: Size) -> Fought {
   proved require battle.rules.first_strike != :defender
 
+  claim never panics
   claim terminates
   claim 0 <= result.work < max(work_limit, 1) + max_round_work
   claim result.tally.total() == certain
@@ -216,7 +252,7 @@ pub fn fight(battle: Battle, work_limit: Int) -> Fought {
   while work < work_limit and grid.any(mass => mass > 0) {
     // All of the probability has either ended or is still on the field.
     invariant tally.total() + grid.sum() == certain
-    invariant tally.get(:unresolved) == 0
+    invariant tally.get(:unresolved) == 0 and field.fits(tally) and 0 <= round <= work
     invariant grid.size == field.cells() and 0 <= work < max(work_limit, 1) + max_round_work
     decreases work_limit - work
 

@@ -7,7 +7,7 @@ fn expect_shares(
   battle: Battle,
   out_of: Int,
   shares: [(Outcome, Int)],
-  work_limit: Int = plenty_of_work,
+  work_limit: Size = plenty_of_work,
 ) {
   tally = fight(battle, work_limit).tally
   for outcome in Outcome.all {
