@@ -1,8 +1,8 @@
 // Finds how many more units of one kind a side needs, to reach a target chance of holding the
 // field.
 import json { Json }
-import ./battle { Army, Battle, Count, Name, Side, max_force_health }
-import ./chances { Points }
+import ./battle { Army, Battle, Count, Force, Kind, Name, Side, max_force_health }
+import ./chances { Chances, Points }
 import ./odds { Odds }
 
 // It has fewer places than the chances that are added up for it, so that their rounding can't make
@@ -32,7 +32,19 @@ fn army_on(battle: Battle, side: Side) -> read Army {
   if side is :attacker { battle.attacker } else { battle.defender }
 }
 
+// Whether the force can take this many more of the kind at this place in its list.
+spec fn has_room(force: Force, kind: Int, added: Int) -> Bool {
+  force.units.get(kind) is some(listed)
+    and 0 <= added
+    and force.units.sum(each => each.count * each.health) + added * listed.health
+      <= max_force_health
+}
+
 fn reinforced(battle: Battle, side: Side, kind: Int, added: Int) -> Battle {
+  proved require has_room(army_on(battle, side).force, kind, added)
+
+  claim never panics
+
   var larger = copy battle
   edit army = if side is :attacker { larger.attacker } else { larger.defender }
   army.force.units[kind].count += added
@@ -48,6 +60,11 @@ fn holding_chance(odds: Odds, side: Side) -> Points {
 }
 
 fn rounded(chance: Points) -> Target {
+  proved require 0 <= chance <= 100
+
+  claim never panics
+  claim (100 * result.units - chance.units).abs() <= 50
+
   Target.from_decimal(chance, :half_even) else panic("a percentage is small")
 }
 
@@ -56,8 +73,95 @@ fn falls_short(odds: Odds, request: Request) -> Bool {
   rounded(holding_chance(odds, request.side) + odds.chances.unresolved) < request.target
 }
 
+// What follows says what a request means, without the functions that the search uses.
+pub spec fn units_asked_of(battle: Battle, request: Request) -> [Kind] {
+  match request.side {
+    :attacker => battle.attacker.force.units
+    :defender => battle.defender.force.units
+  }
+}
+
+// Whether `larger` is the battle with this many more of the unit that's named, on the side that's
+// named, and with nothing else changed.
+pub spec fn is_reinforced(battle: Battle, larger: Battle, request: Request, added: Int) -> Bool {
+  larger.rules == battle.rules and match request.side {
+    :attacker => larger.defender == battle.defender
+      and has_more(battle.attacker, larger.attacker, request.unit, added)
+    :defender => larger.attacker == battle.attacker
+      and has_more(battle.defender, larger.defender, request.unit, added)
+  }
+}
+
+spec fn has_more(before: Army, after: Army, unit: Name, added: Int) -> Bool {
+  after.ground == before.ground
+    and after.force.flee == before.force.flee
+    and after.force.units.size == before.force.units.size
+    and every at, kind in before.force.units {
+      is_same_but_for(kind, after.force.units[at], if kind.name == unit { added } else { 0 })
+    }
+}
+
+spec fn is_same_but_for(before: Kind, after: Kind, added: Int) -> Bool {
+  after.count == before.count + added and Kind { ..after, count: before.count } == before
+}
+
+// In millionths of a point.
+pub spec fn own_chance(chances: Chances, side: Side) -> Int {
+  match side {
+    :attacker => chances.attacker_victory.units + chances.defender_retreat.units
+    :defender => chances.defender_victory.units + chances.attacker_retreat.units
+  }
+}
+
+// The target is missed even if all that's unresolved goes the side's way.
+pub spec fn surely_misses(chances: Chances, request: Request) -> Bool {
+  own_chance(chances, request.side) + chances.unresolved.units <= 100 * request.target.units - 50
+}
+
+// One more of the unit would be over `max_added`, or over the 100 health that a force may have.
+pub spec fn is_the_most(battle: Battle, request: Request, added: Int) -> Bool {
+  units = units_asked_of(battle, request)
+  health = units.sum(kind => kind.count * kind.health)
+  added == request.max_added or any kind in units {
+    kind.name == request.unit and health + (added + 1) * kind.health > 100
+  }
+}
+
 // Fails unless the side has exactly one kind of unit with the name that's asked for.
 pub fn search(battle: Battle, request: Request, work_limit: Size) -> Finding {
+  claim never panics
+  claim terminates
+  claim fails == (units_asked_of(battle, request).count(kind => kind.name == request.unit) != 1)
+  claim if succeeds { 0 <= result.added <= request.max_added }
+
+  // The odds are for the reinforcements that were asked for.
+  claim if succeeds {
+    any larger: Battle {
+      is_reinforced(battle, larger, request, result.added)
+        and result.odds == Odds.of(larger, work_limit)
+    }
+  }
+
+  // The chance is that side's own, to four places, and it decides whether the target is reached.
+  claim if succeeds {
+    (100 * result.chance.units - own_chance(result.odds.chances, request.side)).abs() <= 50
+      and (result.status == :reached) == (result.chance >= request.target)
+  }
+
+  // No fewer would do.
+  claim if succeeds {
+    every fewer in 0..result.added {
+      any larger: Battle {
+        is_reinforced(battle, larger, request, fewer)
+          and surely_misses(Odds.of(larger, work_limit).chances, request)
+      }
+    }
+  }
+
+  claim if succeeds and result.status == :out_of_reach {
+    is_the_most(battle, request, result.added) and surely_misses(result.odds.chances, request)
+  }
+
   force = army_on(battle, request.side).force
   kind = force.units.find_where(listed => listed.name == request.unit) else fail UnclearUnit {}
   if force.units.count(listed => listed.name == request.unit) > 1 { fail UnclearUnit {} }
@@ -74,6 +178,11 @@ fn try_in_turn(
   most: Count,
   work_limit: Size,
 ) -> Finding {
+  proved require has_room(army_on(battle, request.side).force, kind, most)
+
+  claim never panics
+  claim terminates
+  claim result.chance == rounded(holding_chance(result.odds, request.side))
   claim result.odds == Odds.of(reinforced(battle, request.side, kind, result.added), work_limit)
   claim (result.status == :reached)
     == (rounded(holding_chance(result.odds, request.side)) >= request.target)
@@ -81,7 +190,7 @@ fn try_in_turn(
     result.added == most and falls_short(result.odds, request)
   }
 
-  claim result.added <= most
+  claim 0 <= result.added <= most
   claim every fewer in 0..result.added {
     if Odds.of(reinforced(battle, request.side, kind, fewer), work_limit) returns odds {
       falls_short(odds, request)
@@ -90,6 +199,9 @@ fn try_in_turn(
 
   var added = 0, work = 0
   loop {
+    invariant 0 <= added <= most and 0 <= work <= work_limits_in_a_search * work_limit
+    decreases most - added
+
     odds = Odds.of(reinforced(battle, request.side, kind, added), work_limit)
     chance = rounded(holding_chance(odds, request.side))
     work += odds.work
