@@ -3,6 +3,7 @@
 import json { Json }
 import ./battle { Army, Battle, Count, Force, Kind, Name, Side, max_force_health }
 import ./chances { Chances, Points }
+import ./effort { max_round_work }
 import ./odds { Odds }
 
 // It has fewer places than the chances that are added up for it, so that their rounding can't make
@@ -19,8 +20,9 @@ pub data Request is Json {
 
 pub type Status = reached | out_of_reach | unresolved
 
-// `added` is the last number that was tried, and the chance and the odds are for that.
-pub data Finding { status: Status, added: Int, chance: Target, odds: Odds }
+// `added` is the last number that was tried, and the chance and the odds are for that. `work` is
+// for all of the tries.
+pub data Finding { status: Status, added: Int, chance: Target, odds: Odds, work: Int }
 
 pub data UnclearUnit {}
 
@@ -118,6 +120,10 @@ pub spec fn surely_misses(chances: Chances, request: Request) -> Bool {
   own_chance(chances, request.side) + chances.unresolved.units <= 100 * request.target.units - 50
 }
 
+pub spec fn could_reach(chances: Chances, request: Request) -> Bool {
+  own_chance(chances, request.side) + chances.unresolved.units >= 100 * request.target.units - 50
+}
+
 // One more of the unit would be over `max_added`, or over the 100 health that a force may have.
 pub spec fn is_the_most(battle: Battle, request: Request, added: Int) -> Bool {
   units = units_asked_of(battle, request)
@@ -162,11 +168,32 @@ pub fn search(battle: Battle, request: Request, work_limit: Size) -> Finding {
     is_the_most(battle, request, result.added) and surely_misses(result.odds.chances, request)
   }
 
+  // It gives up only if the last try is in doubt, or the work has run out.
+  claim if succeeds and result.status == :unresolved {
+    could_reach(result.odds.chances, request) or result.work >= 10 * work_limit
+  }
+
+  claim if succeeds { result.work < 11 * max(work_limit, 1) + max_round_work }
+
   force = army_on(battle, request.side).force
   kind = force.units.find_where(listed => listed.name == request.unit) else fail UnclearUnit {}
   if force.units.count(listed => listed.name == request.unit) > 1 { fail UnclearUnit {} }
   room = (max_force_health - force.health()) / force.units[kind].health
   try_in_turn(battle, request, kind, min(request.max_added, room), work_limit)
+}
+
+// The work of the first so many tries.
+spec fn work_of(tries: Int, battle: Battle, side: Side, kind: Int, work_limit: Size) -> Int {
+  if tries <= 0 or not has_room(army_on(battle, side).force, kind, tries - 1) { return 0 }
+  work_of(tries - 1, battle, side, kind, work_limit)
+    + (work_of_try(tries - 1, battle, side, kind, work_limit) else 0)
+}
+
+// Only proofs use this. To them it's none if the call runs out of memory.
+fn work_of_try(added: Int, battle: Battle, side: Side, kind: Int, work_limit: Size) -> Int? {
+  proved require has_room(army_on(battle, side).force, kind, added)
+
+  Odds.of(reinforced(battle, side, kind, added), work_limit).work
 }
 
 // More units can make things worse, as when their deaths make the rest flee. So no number can be
@@ -197,25 +224,39 @@ fn try_in_turn(
     }
   }
 
+  claim result.work == work_of(result.added + 1, battle, request.side, kind, work_limit)
+  claim result.work < 11 * max(work_limit, 1) + max_round_work
+  claim every tries in 1..=result.added {
+    work_of(tries, battle, request.side, kind, work_limit) < 10 * work_limit
+  }
+
+  claim if result.status == :unresolved and falls_short(result.odds, request) {
+    result.added < most and result.work >= 10 * work_limit
+  }
+
   var added = 0, work = 0
   loop {
     invariant 0 <= added <= most and 0 <= work <= work_limits_in_a_search * work_limit
+    invariant work == work_of(added, battle, request.side, kind, work_limit)
     decreases most - added
 
     odds = Odds.of(reinforced(battle, request.side, kind, added), work_limit)
     chance = rounded(holding_chance(odds, request.side))
     work += odds.work
-    if chance >= request.target { return Finding { status: :reached, added, chance, odds } }
+    if chance >= request.target {
+      return Finding { status: :reached, added, chance, odds, work }
+    }
+
     if not falls_short(odds, request) {
-      return Finding { status: :unresolved, added, chance, odds }
+      return Finding { status: :unresolved, added, chance, odds, work }
     }
 
     if added == most {
-      return Finding { status: :out_of_reach, added, chance, odds }
+      return Finding { status: :out_of_reach, added, chance, odds, work }
     }
 
     if work >= work_limits_in_a_search * work_limit {
-      return Finding { status: :unresolved, added, chance, odds }
+      return Finding { status: :unresolved, added, chance, odds, work }
     }
 
     added += 1
