@@ -1,5 +1,5 @@
 // Works out a battle's odds, in a way that can't depend on which army is called the attacker.
-import ./battle { Battle }
+import ./battle { Battle, Rules, Side }
 import ./chances { Chances }
 import ./losses { Losses }
 import ./rounds
@@ -51,23 +51,41 @@ fn fight_as_given(battle: Battle, work_limit: Size) -> Odds {
   }
 }
 
-// This names each number, so that it doesn't rely on the functions that do the swapping.
-spec fn are_mirrored(a: Odds, b: Odds) -> Bool {
-  a.chances.attacker_victory == b.chances.defender_victory
-    and a.chances.defender_victory == b.chances.attacker_victory
-    and a.chances.attacker_retreat == b.chances.defender_retreat
-    and a.chances.defender_retreat == b.chances.attacker_retreat
-    and a.chances.both_retreat == b.chances.both_retreat
-    and a.chances.both_destroyed == b.chances.both_destroyed
-    and a.chances.stalemate == b.chances.stalemate
-    and a.chances.unresolved == b.chances.unresolved
+// These name each part, so that they don't rely on the functions that do the swapping.
+pub spec fn are_opposite(a: Side?, b: Side?) -> Bool {
+  (a, b) is (none, none) | (some(:attacker), some(:defender)) | (some(:defender), some(:attacker))
+}
+
+// Only a first strike favors a side, so it changes sides with its army.
+pub spec fn are_swapped_rules(a: Rules, b: Rules) -> Bool {
+  Rules { ..a, first_strike: b.first_strike } == b and are_opposite(a.first_strike, b.first_strike)
+}
+
+pub spec fn are_swapped_battles(a: Battle, b: Battle) -> Bool {
+  a.attacker == b.defender and a.defender == b.attacker and are_swapped_rules(a.rules, b.rules)
+}
+
+pub spec fn are_mirrored_chances(a: Chances, b: Chances) -> Bool {
+  a.attacker_victory == b.defender_victory
+    and a.defender_victory == b.attacker_victory
+    and a.attacker_retreat == b.defender_retreat
+    and a.defender_retreat == b.attacker_retreat
+    and a.both_retreat == b.both_retreat
+    and a.both_destroyed == b.both_destroyed
+    and a.stalemate == b.stalemate
+    and a.unresolved == b.unresolved
+}
+
+// The work has to be the same too, or a search could give up on one side and not on the other.
+pub spec fn are_mirrored(a: Odds, b: Odds) -> Bool {
+  are_mirrored_chances(a.chances, b.chances)
     and a.attacker_losses == b.defender_losses
     and a.defender_losses == b.attacker_losses
+    and a.work == b.work
 }
 
 pub proof fn swapping_the_armies_swaps_their_odds(a: Battle, b: Battle, work_limit: Size) {
-  require a.attacker == b.defender, a.defender == b.attacker, a.rules == b.rules
-  require a.rules.first_strike is none
+  require are_swapped_battles(a, b)
 
   claim if Odds.of(a, work_limit) returns a_odds {
     if Odds.of(b, work_limit) returns b_odds { are_mirrored(a_odds, b_odds) }

@@ -4,7 +4,9 @@ import json { Json }
 import ./battle { Army, Battle, Count, Force, Kind, Name, Side, max_force_health }
 import ./chances { Chances, Points }
 import ./effort { max_round_work }
-import ./odds { Odds }
+import ./odds { Odds, are_mirrored, are_swapped_battles }
+
+part proofs/reinforce
 
 // It has fewer places than the chances that are added up for it, so that their rounding can't make
 // 1/3 + 1/6 miss a target of 50.
@@ -218,10 +220,12 @@ fn try_in_turn(
   }
 
   claim 0 <= result.added <= most
+  claim every tried in 0..=result.added {
+    Odds.of(reinforced(battle, request.side, kind, tried), work_limit) returns _
+  }
+
   claim every fewer in 0..result.added {
-    if Odds.of(reinforced(battle, request.side, kind, fewer), work_limit) returns odds {
-      falls_short(odds, request)
-    }
+    falls_short(Odds.of(reinforced(battle, request.side, kind, fewer), work_limit), request)
   }
 
   claim result.work == work_of(result.added + 1, battle, request.side, kind, work_limit)
@@ -261,4 +265,34 @@ fn try_in_turn(
 
     added += 1
   }
+}
+
+pub spec fn are_swapped_requests(a: Request, b: Request) -> Bool {
+  Request { ..a, side: b.side } == b and a.side != b.side
+}
+
+pub spec fn are_mirrored_findings(a: Finding, b: Finding) -> Bool {
+  a.status == b.status
+    and a.added == b.added
+    and a.chance == b.chance
+    and are_mirrored(a.odds, b.odds)
+}
+
+pub proof fn swapping_the_sides_swaps_the_search(
+  a: Battle,
+  a_request: Request,
+  b: Battle,
+  b_request: Request,
+  work_limit: Size,
+) {
+  require are_swapped_battles(a, b), are_swapped_requests(a_request, b_request)
+
+  claim if search(a, a_request, work_limit) returns a_found {
+    if search(b, b_request, work_limit) returns b_found { are_mirrored_findings(a_found, b_found) }
+  }
+
+  force = army_on(a, a_request.side).force
+  kind = force.units.find_where(listed => listed.name == a_request.unit) else return
+  room = (max_force_health - force.health()) / force.units[kind].health
+  same_tries_end_alike(a, a_request, b, b_request, kind, min(a_request.max_added, room), work_limit)
 }
