@@ -25,6 +25,10 @@ data Question is Json {
 }
 
 fn Question.battle(self) -> Battle {
+  claim result.attacker.force == @attacker and result.attacker.ground == @terrain.attacker
+  claim result.defender.force == @defender and result.defender.ground == @terrain.defender
+  claim result.rules == @rules
+
   Battle {
     attacker: Army { force: @attacker, ground: @terrain.attacker },
     defender: Army { force: @defender, ground: @terrain.defender },
@@ -76,7 +80,31 @@ fn respond_at_any_size(datagram: [u8], handle: fn(Question) -> Text) -> Text? {
   handle(question)
 }
 
+spec fn reports(answer: Answer, odds: Odds) -> Bool {
+  answer.chances == odds.chances
+    and answer.losses.attacker == odds.attacker_losses
+    and answer.losses.defender == odds.defender_losses
+}
+
 fn answer(question: Question) -> Answer {
+  claim never panics
+  claim terminates
+  claim if succeeds { result.id == question.id }
+  claim if question.reinforce is some(request) {
+    if succeeds {
+      reinforce.search(question.battle(), request, question.work_limit) returns found
+        and reports(result, found.odds)
+        and result.reinforce is some(told)
+        and (told.status, told.added, told.chance) == (found.status, found.added, found.chance)
+    } else {
+      reinforce.search(question.battle(), request, question.work_limit) fails
+    }
+  } else {
+    succeeds
+      and result.reinforce is none
+      and reports(result, Odds.of(question.battle(), question.work_limit))
+  }
+
   request = question.reinforce
     else return report(question.id, none, Odds.of(question.battle(), question.work_limit))
   found = reinforce.search(question.battle(), request, question.work_limit)
@@ -91,4 +119,44 @@ fn report(id: Int?, reinforcement: Reinforcement?, odds: Odds) -> Answer {
 
 fn refuse(id: Int?, error: ErrorCode, message: Str) -> Text {
   json.encode(Refusal { id, error, message: message.first_bytes(max_message_size) })
+}
+
+spec fn are_swapped_questions(a: Question, b: Question) -> Bool {
+  a.attacker == b.defender
+    and a.defender == b.attacker
+    and a.terrain.attacker == b.terrain.defender
+    and a.terrain.defender == b.terrain.attacker
+    and odds.are_swapped_rules(a.rules, b.rules)
+    and a.work_limit == b.work_limit
+    and match (a.reinforce, b.reinforce) {
+      (some(a_request), some(b_request)) => reinforce.are_swapped_requests(a_request, b_request)
+      (none, none) => true
+      else => false
+    }
+}
+
+spec fn are_mirrored_answers(a: Answer, b: Answer) -> Bool {
+  odds.are_mirrored_chances(a.chances, b.chances)
+    and a.losses.attacker == b.losses.defender
+    and a.losses.defender == b.losses.attacker
+    and a.reinforce == b.reinforce
+}
+
+pub proof fn swapping_a_question_swaps_its_answer(a: Question, b: Question) {
+  require are_swapped_questions(a, b)
+
+  claim if answer(a) returns a_answer {
+    answer(b) returns b_answer and are_mirrored_answers(a_answer, b_answer)
+  }
+
+  odds.swapping_the_armies_swaps_their_odds(a.battle(), b.battle(), a.work_limit)
+  if a.reinforce is some(a_request) and b.reinforce is some(b_request) {
+    reinforce.swapping_the_sides_swaps_the_search(
+      a.battle(),
+      a_request,
+      b.battle(),
+      b_request,
+      a.work_limit,
+    )
+  }
 }

@@ -1,3 +1,6 @@
+import ./battle { Ground, Kind, Side }
+import ./samples { large_battle, small_battle }
+
 const duel = """
   \{"id":7,"attacker":\{"units":[\{"name":"orc","count":1,"hit_on":4}]},
   "defender":\{"units":[\{"name":"elf","count":1,"hit_on":4}]}}
@@ -94,4 +97,122 @@ test "a damaged question gets JSON or nothing" (at: u8, byte: u8) {
   var datagram = copy duel.bytes
   datagram[Int(at) % datagram.size] = byte
   if reply_to(datagram) is some(text) { _ = json.parse(text) }
+}
+
+// These spell out README.md's names, and don't rely on the types that read them.
+fn kind_text(kind: Kind) -> Text {
+  """
+    \{"name":"{kind.name}","count":{kind.count},"hit_on":{kind.hit_on},"dice":{kind.dice},
+    "health":{kind.health},"armor":{kind.armor},"pierce":{kind.pierce}}
+    """
+}
+
+fn force_text(force: Force) -> Text {
+  """
+    \{"units":[{force.units.map(kind_text).join(",")}],
+    "flee":\{"at_losses":{force.flee.at_losses},"morale":{force.flee.morale}}}
+    """
+}
+
+fn ground_text(ground: Ground) -> Text {
+  """
+    \{"hit":{ground.hit},"armor":{ground.armor},"morale":{ground.morale}}
+    """
+}
+
+fn question_text(battle: Battle, work_limit: Int, request: reinforce.Request?) -> Text {
+  var rules = "\"die\":{battle.rules.die}", more = ""
+  if battle.rules.max_rounds is some(rounds) { rules.add(",\"max_rounds\":{rounds}") }
+  if battle.rules.first_strike is some(side) { rules.add(",\"first_strike\":\"{side.name}\"") }
+  if request is some(asked) {
+    more = """
+      ,"reinforce":\{"side":"{asked.side.name}","unit":"{asked.unit}","target":{asked.target},
+      "max_added":{asked.max_added}}
+      """
+  }
+
+  """
+    \{"attacker":{force_text(battle.attacker.force)},"defender":{force_text(battle.defender.force)},
+    "terrain":\{"attacker":{ground_text(battle.attacker.ground)},
+    "defender":{ground_text(battle.defender.ground)}},
+    "rules":\{{rules}},"work_limit":{work_limit}{more}}
+    """
+}
+
+// What to draw for a whole question. Twins are two copies of one army.
+type Matchup = small | large | twins
+
+table Haste | work_limit: Int {
+  one_round | 1
+  hurried   | 300
+  brisk     | 5000
+  patient   | 100_000
+}
+
+data Wish { side: Side, kind: u8, target: reinforce.TargetPercent, max_added: u8 }
+data Draw { seed: u32, matchup: Matchup, haste: Haste, wish: Wish? }
+
+fn Draw.battle(self) -> Battle {
+  small = small_battle(@seed)
+  match @matchup {
+    :small => small
+    :large => large_battle(@seed, (12, 12), max_rounds: none)
+    :twins => Battle { ..small, defender: small.attacker }
+  }
+}
+
+fn Draw.request(self) -> reinforce.Request? {
+  wish = try @wish
+  battle = @battle()
+  units = if wish.side is :attacker {
+    battle.attacker.force.units
+  } else {
+    battle.defender.force.units
+  }
+
+  unit = units[Int(wish.kind) % units.size].name
+  reinforce.Request {
+    side: wish.side,
+    unit,
+    target: wish.target,
+    max_added: Int(wish.max_added) % 16,
+  }
+}
+
+fn Draw.text(self) -> Text { question_text(@battle(), @haste.work_limit, @request()) }
+
+test "every member of a question is read as it's written" (draw: Draw) {
+  question = json.decode_strict<Question>(draw.text())
+  expect question.battle() == draw.battle()
+  expect question.work_limit == draw.haste.work_limit and question.reinforce == draw.request()
+}
+
+// Exchanges the two words wherever they appear.
+fn mirror(text: Str) -> Text {
+  text.replace("attacker", "\0").replace("defender", "attacker").replace("\0", "defender")
+}
+
+fn expect_mirrored_replies(question: Str) {
+  answer = reply(question)
+  expect answer.contains("chances")
+  expect json.decode_strict<Answer>(reply(mirror(question)))
+    == json.decode_strict<Answer>(mirror(answer))
+}
+
+test "swapping a whole question swaps its reply" (draw: Draw) {
+  set_time_limit(120s)
+  expect_mirrored_replies(draw.text())
+}
+
+test "a search and its mirror image end alike, however they end" {
+  (status, more) = each(
+    ("reached", `"target":90}`),
+    ("out_of_reach", `"target":100,"max_added":2}`),
+    ("unresolved", `"target":60},"work_limit":1`),
+    ("unresolved", `"target":100},"rules":{"max_rounds":1},"work_limit":9`),
+  )
+  members = `"terrain":{"defender":{"armor":2}},"reinforce":{"side":"attacker","unit":"orc",` + more
+  question = duel.replace(`"id":7`, members)
+  expect reply(question).contains("\"status\":\"{status}\"")
+  expect_mirrored_replies(question)
 }
