@@ -45,7 +45,16 @@ data Refusal is Json { id: Int?, error: ErrorCode, message: Text }
 
 // Returns none for a datagram that should get no reply.
 pub fn reply_to(datagram: [u8]) -> Text? uses nothing {
+  claim terminates
   claim if result is some(reply) { reply.size <= max_amplification * datagram.size }
+
+  // A question that has an answer is sent that answer, and nothing else.
+  claim if json.decode_strict<Question>(datagram) returns question {
+    if answer(question) returns answered {
+      json.encode(answered).size > max_amplification * datagram.size
+        or result == json.encode(answered)
+    }
+  }
 
   respond(datagram, question => json.encode(answer(question)) catch reinforce.UnclearUnit {} {
     message = `"reinforce.unit": must name exactly one of that side's kinds of unit`
@@ -54,7 +63,8 @@ pub fn reply_to(datagram: [u8]) -> Text? uses nothing {
 }
 
 // The same, for when there's no time to work out any odds.
-pub fn busy_reply_to(datagram: [u8]) -> Text? {
+pub fn busy_reply_to(datagram: [u8]) -> Text? uses nothing {
+  claim terminates
   claim if result is some(reply) { reply.size <= max_amplification * datagram.size }
 
   respond(datagram, question => refuse(question.id, :busy, "ask again in a moment"))
@@ -66,6 +76,14 @@ fn respond(datagram: [u8], handle: fn(Question) -> Text) -> Text? {
 }
 
 fn respond_at_any_size(datagram: [u8], handle: fn(Question) -> Text) -> Text? {
+  question = json.decode_strict<Question>(datagram) catch e {
+    return refuse_unread(datagram, e.public_message())
+  }
+
+  handle(question)
+}
+
+fn refuse_unread(datagram: [u8], problem: Str) -> Text? {
   text = datagram.strip_prefix(byte_order_mark) else datagram
   if not text.trim_start().starts_with("\{") { return none }  // It's some other protocol.
   document = json.parse(datagram) catch e { return refuse(none, :bad_question, e.public_message()) }
@@ -73,11 +91,7 @@ fn respond_at_any_size(datagram: [u8], handle: fn(Question) -> Text) -> Text? {
   // Two servers that refused each other's refusals would never stop.
   if document.at("error").has_value() { return none }
 
-  question = json.decode_strict<Question>(datagram) catch e {
-    return refuse(document.at("id").as_int(), :bad_question, e.public_message())
-  }
-
-  handle(question)
+  refuse(document.at("id").as_int(), :bad_question, problem)
 }
 
 spec fn reports(answer: Answer, odds: Odds) -> Bool {
