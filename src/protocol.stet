@@ -45,6 +45,7 @@ data Refusal is Json { id: Int?, error: ErrorCode, message: Text }
 
 // Returns none for a datagram that should get no reply.
 pub fn reply_to(datagram: [u8]) -> Text? uses nothing {
+  claim never panics
   claim terminates
   claim if result is some(reply) { reply.size <= max_amplification * datagram.size }
 
@@ -64,6 +65,7 @@ pub fn reply_to(datagram: [u8]) -> Text? uses nothing {
 
 // The same, for when there's no time to work out any odds.
 pub fn busy_reply_to(datagram: [u8]) -> Text? uses nothing {
+  claim never panics
   claim terminates
   claim if result is some(reply) { reply.size <= max_amplification * datagram.size }
 
