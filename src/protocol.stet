@@ -92,7 +92,7 @@ fn refuse_unread(datagram: [u8], problem: Str) -> Text? {
   document = json.parse(datagram) catch e { return refuse(none, :bad_question, e.public_message()) }
 
   // Two servers that refused each other's refusals would never stop.
-  if document.at("error").has_value() { return none }
+  if document.root().get("error") is not none { return none }
 
   refuse(document.at("id").as_int(), :bad_question, problem)
 }

@@ -93,6 +93,17 @@ test "other protocols and refusals get no reply" {
   expect reply_to(reply(duel[..40])) is none
 }
 
+test "whatever an `error` member holds, there's no reply" {
+  expect reply_to(duel.replace(`"id":7`, `"error":` + each(`"busy"`, "0", "null"))) is none
+}
+
+test "a refusal that's over four times the datagram's size isn't sent" {
+  refusal = reply("\{}".pad_end(100))
+  shortest = refusal.size.ceil_div(4)
+  expect reply_to("\{}".pad_end(shortest)) == refusal
+  expect reply_to("\{}".pad_end(shortest - 1)) is none
+}
+
 test "a damaged question gets JSON or nothing" (at: u8, byte: u8) {
   var datagram = copy duel.bytes
   datagram[Int(at) % datagram.size] = byte
