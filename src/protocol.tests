@@ -227,3 +227,56 @@ test "a search and its mirror image end alike, however they end" {
   expect reply(question).contains("\"status\":\"{status}\"")
   expect_mirrored_replies(question)
 }
+
+test "the chances that are sent are eight numbers that total exactly 100" (draw: Draw) {
+  set_time_limit(120s)
+  var millionths = List<Int>()
+  document = json.parse(reply(draw.text()))
+  for member in document.at("chances").entries() {
+    millionths.push(member.value.decimal(0, 100_000_000, places: 6))
+  }
+
+  expect millionths.size == 8 and millionths.sum() == 100_000_000
+}
+
+test "the order and spacing of a question's members don't change its reply" (draw: Draw) {
+  set_time_limit(120s)
+  sorted = json.sort_keys(draw.text()) else panic("the question is JSON")
+  expect reply(sorted) == reply(draw.text())
+  expect reply(sorted.replace(",", " ,\r\n\t")) == reply(draw.text())
+}
+
+test "each number is accepted at both ends of its range, and refused beyond them" {
+  in_kind = `"name":"orc","count":1,"hit_on":4`
+  (part, replacement, low, high) = each(
+    (in_kind, `"name":"orc","count":N,"hit_on":4`, 0, 100),
+    (in_kind, `"name":"orc","count":1,"hit_on":N`, 1, 100),
+    (in_kind, in_kind + `,"dice":N`, 0, 10),
+    (in_kind, in_kind + `,"health":N`, 1, 100),
+    (in_kind, in_kind + `,"armor":N`, 0, 100),
+    (in_kind, in_kind + `,"pierce":N`, 0, 100),
+    (`"units"`, `"flee":{"at_losses":N},"units"`, 0, 100),
+    (`"units"`, `"flee":{"at_losses":0,"morale":N},"units"`, 0, 100),
+    (`"id":7`, `"terrain":{"attacker":{"hit":N,"armor":N,"morale":N}}`, -100, 100),
+    (`"id":7`, `"rules":{"die":N}`, 2, 100),
+    (`"id":7`, `"rules":{"max_rounds":N}`, 1, Int.max_value()),
+    (`"id":7`, `"work_limit":N`, 1, 20_000_000),
+    (`"id":7`, `"reinforce":{"side":"attacker","unit":"orc","target":N}`, 0, 100),
+    (`"id":7`, `"reinforce":{"side":"attacker","unit":"orc","target":9,"max_added":N}`, 0, 100),
+  )
+  question = duel.replace(part, replacement)
+  for number in [low, high] {
+    expect reply(question.replace("N", "{number}")).contains("chances")
+  }
+
+  for number in [i128(low) - 1, i128(high) + 1] {
+    expect reply(question.replace("N", "{number}")).contains("bad_question")
+  }
+}
+
+test "a force lists 1 to 12 kinds" {
+  kinds = each(0, 1, 12, 13)
+  orc = `{"name":"orc","count":1,"hit_on":4}`
+  question = duel.replace(orc, List.filled(kinds, orc).join(","))
+  expect reply(question).contains(if 1 <= kinds <= 12 { "chances" } else { "1 to 12 kinds" })
+}

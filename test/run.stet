@@ -48,6 +48,31 @@ fn check_largest_datagram(port: net.Port) {
   if ask(socket, duel.pad_end(65_507)) != answer { panic("padding changed the answer") }
 }
 
+// Each of these is followed by a question, whose answer has to be the next thing that arrives.
+fn check_hostile_datagrams(port: net.Port) {
+  duel = question(lone_orc, lone_orc)
+  socket = connect(port)
+  answer = ask(socket, duel)
+  for ignored in ["", "\0".repeat(65_507), "[".repeat(65_507), "\{", `{"error":"busy"}`] {
+    send(socket, ignored)
+    if ask(socket, duel) != answer { panic("a datagram that's ignored changed the next reply") }
+  }
+
+  target = `,"reinforce":{"side":"attacker","unit":"orc","target":`
+  for refused in [
+    `{"a":`.repeat(13_000),
+    `{"attacker":` + "[".repeat(32_000) + "]".repeat(32_000) + "}",
+    `{"` + "é".repeat(32_000) + `":1}`,
+    "\{" + List.filled_by(7000, n => "\"{n}\":1").join(",") + "}",
+    question(lone_orc, lone_orc, `,"id":` + "9".repeat(65_000)),
+    question(lone_orc, lone_orc, target + "1e999999999999}"),
+  ] {
+    refusal = ask(socket, refused)
+    if not refusal.contains("bad_question") { panic("expected a refusal, and not {refusal}") }
+    if ask(socket, duel) != answer { panic("a datagram that's refused changed the next reply") }
+  }
+}
+
 // Whatever the machine's speed, these stop at the same point each time.
 fn check_hardest_questions(port: net.Port) {
   socket = connect(port)
@@ -102,6 +127,7 @@ fn main() {
   if Exec.stream(server, :output)?.next() is none { panic("the server didn't start") }
 
   check_largest_datagram(port)
+  check_hostile_datagrams(port)
   check_hardest_questions(port)
   check_flood(port)
 
