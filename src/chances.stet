@@ -115,6 +115,8 @@ proof fn rounding_twice_stays_close(steps: Int, units: Int, mass: Int, pair_mass
   spec pair_error = steps * certain - steps_in_all * pair_mass
   spec error = units * certain - 100_000_000 * mass
   prove -certain * mass <= pair_error * mass <= certain * mass
+
+  // The error is the split's own, plus this outcome's share of the pair's.
   prove error * pair_mass
     == certain * (units * pair_mass - steps * step * mass) + step * pair_error * mass
   prove -3 * certain * pair_mass < error * pair_mass < 3 * certain * pair_mass

@@ -98,11 +98,7 @@ fn add_weighted(edit totals: List<Weighted>, counts: [Count], mass: Mass) {
   claim every at in 0..counts.size { totals[at] == (old totals)[at] + counts[at] * mass }
   claim totals.sum() == (old totals).sum() + counts.sum() * mass
 
-  for at, count in counts {
-    invariant totals.sum() == (old totals).sum() + counts[..at].sum() * mass
-
-    totals[at] += count * mass
-  }
+  for at, count in counts { totals[at] += count * mass }
 }
 
 // A half goes up.

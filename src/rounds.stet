@@ -210,7 +210,6 @@ fn Field.play_round(self, edit grid: List<Mass>, is_last_round: Bool, edit tally
   }
 
   for cell in 0..next.size {
-    invariant next.size == @cells() and @fits(tally)
     invariant tally.total() + next.sum() == (old tally).total() + grid.sum()
 
     if next[cell] > 0 {
@@ -260,7 +259,6 @@ pub fn fight(battle: Battle, work_limit: Size) -> Fought {
     // All of the probability has either ended or is still on the field.
     invariant tally.total() + grid.sum() == certain
     invariant tally.get(:unresolved) == 0 and field.fits(tally) and 0 <= round <= work
-    invariant grid.size == field.cells() and 0 <= work < max(work_limit, 1) + max_round_work
     invariant cost.steps() <= 5 * work + 23_300_000
     decreases work_limit - work
 
