@@ -107,6 +107,13 @@ pub data Army { force: Force, ground: Ground = Ground {} }
 // How many faces of the die keep the army on the field, after a round that leaves it these
 // survivors.
 pub fn Army.holding_faces(self, die: Faces, survivors: Count) -> Int {
+  // The roll begins with the loss that reaches the percentage, whatever the size of the force.
+  claim if survivors <= @force.size() and @force.size() > 0 {
+    percent_lost = 100 * (@force.size() - survivors) / @force.size()
+    morale = @force.flee.morale + @ground.morale
+    result == if percent_lost < @force.flee.at_losses { die } else { min(max(morale, 0), die) }
+  }
+
   size = @force.size()
   if (size - survivors) * 100 < @force.flee.at_losses * size { return die }
   faces_up_to(die, @force.flee.morale + @ground.morale)

@@ -58,6 +58,12 @@ pub fn Losses.of(force: Force, by_wounds: [Mass]) -> Losses {
       <= chance_of_losing(result.most_likely, force, by_wounds) + certain / 1_000_000_000
   }
 
+  // A tie goes to the smaller number.
+  claim every count in 0..result.most_likely {
+    chance_of_losing(count, force, by_wounds)
+      < chance_of_losing(result.most_likely, force, by_wounds)
+  }
+
   var by_count = List<Mass>.filled(force.size() + 1, 0)
   var by_kind = List<Weighted>.filled(force.units.size, 0)
   for wounds, mass in by_wounds {
