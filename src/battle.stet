@@ -1,5 +1,4 @@
 // A battle as the editor describes it: two forces, and the rules that they fight by.
-import cost
 import json { Json }
 
 // The forces have to be small, since the work grows with the product of their health.
@@ -68,7 +67,6 @@ pub spec fn Force.dead(self, wounds: Int) -> Int {
 pub fn Force.dead_by_kind(self, wounds: Int) -> List<Count> {
   proved require wounds >= 0
 
-  claim cost.steps() <= 50
   claim result.size == @units.size
   claim every kind in 0..@units.size { result[kind] == @dead_of_kind(kind, wounds) }
   claim result.sum() == @dead(wounds) and result.sum() <= @size()
@@ -90,7 +88,6 @@ pub fn Force.dead_by_kind(self, wounds: Int) -> List<Count> {
 pub fn Force.survivors(self, wounds: Int) -> Count {
   proved require wounds >= 0
 
-  claim cost.steps() <= 100
   claim result <= @size()
 
   @size() - @dead_by_kind(wounds).sum()

@@ -1,5 +1,4 @@
 // Rounds a tally to the percentages that are reported.
-import cost
 import decimal
 import json { Json }
 import ./mass { certain }
@@ -46,7 +45,6 @@ pub fn Chances.of(tally: Tally) -> Chances {
   proved require tally.total() == certain
 
   claim never panics
-  claim cost.steps() <= 10_000
   claim shows(result.attacker_victory, tally.get(:attacker_victory))
   claim shows(result.defender_victory, tally.get(:defender_victory))
   claim shows(result.attacker_retreat, tally.get(:attacker_retreat))

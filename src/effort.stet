@@ -3,9 +3,6 @@ import ./battle { max_force_health }
 
 pub const max_round_work = 27_063_253
 
-// What a battle may cost outside its rounds, which is nearly all for working out the volleys.
-pub const max_setup_steps = 24_000_000
-
 // From one position, where the two sides have this much health left. Each number of wounds that
 // the attacker may deal is a step, and so is each answer to it.
 pub spec fn exchange_work(attacker: Int, defender: Int) -> Int { (defender + 1) * (attacker + 2) }

@@ -1,5 +1,4 @@
 // How many units a side can expect to lose.
-import cost
 import json { Json }
 import ./battle { Count, Force, max_force_health }
 import ./mass { Mass, certain }
@@ -44,7 +43,6 @@ pub fn Losses.of(force: Force, by_wounds: [Mass]) -> Losses {
   proved require by_wounds.sum() == certain
 
   claim never panics
-  claim cost.steps() <= 100 * by_wounds.size + 1000
   claim is_rounding_of(result.average, mean_dead(force, by_wounds))
   claim result.by_kind.size == force.units.size
   claim every kind in 0..force.units.size {

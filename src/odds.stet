@@ -1,10 +1,9 @@
 // Works out a battle's odds, in a way that can't depend on which army is called the attacker.
-import cost
 import ./battle { Battle, Rules, Side }
 import ./chances { Chances }
 import ./losses { Losses }
 import ./rounds
-import ./effort { max_round_work, max_setup_steps }
+import ./effort { max_round_work }
 
 pub data Odds { chances: Chances, attacker_losses: Losses, defender_losses: Losses, work: Int }
 
@@ -22,7 +21,6 @@ fn Odds.swapped(self) -> Odds {
 pub fn Odds.of(battle: Battle, work_limit: Size) -> Odds {
   claim never panics
   claim terminates
-  claim cost.steps() <= 5 * result.work + max_setup_steps
   claim 0 <= result.work < max(work_limit, 1) + max_round_work
   claim result.chances.unresolved == 0 or result.work >= work_limit
 

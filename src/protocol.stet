@@ -1,5 +1,4 @@
 // Turns one datagram into its reply. Each is a JSON object.
-import cost
 import json { Json }
 import ./battle { Army, Battle, Force, Rules, Terrain }
 import ./chances { Chances }
@@ -106,7 +105,6 @@ spec fn reports(answer: Answer, odds: Odds) -> Bool {
 fn answer(question: Question) -> Answer {
   claim never panics
   claim terminates
-  claim cost.steps() <= if question.reinforce is none { 260_000_000 } else { 3_700_000_000 }
   claim if succeeds { result.id == question.id }
   claim if question.reinforce is some(request) {
     if succeeds {

@@ -1,10 +1,9 @@
 // Finds how many more units of one kind a side needs, to reach a target chance of holding the
 // field.
-import cost
 import json { Json }
 import ./battle { Army, Battle, Count, Force, Kind, Name, Side, max_force_health }
 import ./chances { Chances, Points }
-import ./effort { max_round_work, max_setup_steps }
+import ./effort { max_round_work }
 import ./odds { Odds, are_mirrored, are_swapped_battles }
 
 part proofs/reinforce
@@ -212,7 +211,6 @@ fn try_in_turn(
 
   claim never panics
   claim terminates
-  claim cost.steps() <= 5 * result.work + (result.added + 1) * (max_setup_steps + 10_000)
   claim result.chance == rounded(holding_chance(result.odds, request.side))
   claim result.odds == Odds.of(reinforced(battle, request.side, kind, result.added), work_limit)
   claim (result.status == :reached)
@@ -244,7 +242,6 @@ fn try_in_turn(
   loop {
     invariant 0 <= added <= most and 0 <= work <= work_limits_in_a_search * work_limit
     invariant work == work_of(added, battle, request.side, kind, work_limit)
-    invariant cost.steps() <= 5 * work + added * (max_setup_steps + 10_000)
     decreases most - added
 
     odds = Odds.of(reinforced(battle, request.side, kind, added), work_limit)

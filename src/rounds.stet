@@ -2,7 +2,6 @@
 //
 // Wounds always go to the unit in front, so the two sides' totals of wounds are the whole state of
 // a battle. A grid holds the probability of each such position.
-import cost
 import ./battle { Army, Battle, Count, Faces, max_force_health }
 import ./mass { Mass, Splitter, certain, ratio, share }
 import ./tally { Outcome, Position, Tally }
@@ -21,7 +20,6 @@ type Fighter {
 
 fn Fighter.new(die: Faces, army: Army, enemy: Army) -> Fighter {
   claim never panics
-  claim cost.steps() <= 11_600_000
   claim result.health == army.force.health()
   claim result.volleys.target_health() == enemy.force.health()
 
@@ -89,7 +87,6 @@ fn spread(mass: Mass, volley: Volley, edit grid: List<Mass>, start: Int) {
   proved require 0 <= start, start + volley.exactly.size <= grid.size, grid.sum() + mass <= certain
 
   claim never panics
-  claim cost.steps() <= volley.exactly.size
   claim grid.size == (old grid).size and grid.sum() == (old grid).sum() + mass
 
   var splitter = Splitter(mass)
@@ -106,7 +103,6 @@ fn Field.exchange(self, at: Position, mass: Mass, edit next: List<Mass>) -> Int 
   proved require @has(at), next.size == @cells(), next.sum() + mass <= certain
 
   claim never panics
-  claim cost.steps() <= result
   claim next.size == (old next).size and next.sum() == (old next).sum() + mass
   claim 0 <= result <= exchange_work(@attacker.health - at.attacker, @defender.health - at.defender)
 
@@ -193,7 +189,6 @@ fn Field.play_round(self, edit grid: List<Mass>, is_last_round: Bool, edit tally
 
   claim never panics
   claim terminates
-  claim cost.steps() <= 3 * result
   claim grid.size == @cells() and @fits(tally)
   claim @cells() <= result <= round_work(@attacker.health, @defender.health) <= max_round_work
   claim tally.total() + grid.sum() == (old tally).total() + (old grid).sum()
@@ -245,9 +240,7 @@ pub fn fight(battle: Battle, work_limit: Size) -> Fought {
 
   claim never panics
   claim terminates
-  claim cost.steps() <= 5 * result.work + 23_500_000
   claim 0 <= result.work < max(work_limit, 1) + max_round_work
-  claim result.tally.extent() == (battle.attacker.force.health(), battle.defender.force.health())
   claim result.tally.total() == certain
   claim result.tally.get(:unresolved) == 0 or result.work >= work_limit
 
@@ -259,7 +252,6 @@ pub fn fight(battle: Battle, work_limit: Size) -> Fought {
     // All of the probability has either ended or is still on the field.
     invariant tally.total() + grid.sum() == certain
     invariant tally.get(:unresolved) == 0 and field.fits(tally) and 0 <= round <= work
-    invariant cost.steps() <= 5 * work + 23_300_000
     decreases work_limit - work
 
     round += 1

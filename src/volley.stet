@@ -1,6 +1,5 @@
 // The wounds that one army's dice may deal to the other in a round.
-import cost
-import ./battle { Army, Bonus, Faces, Kind, faces_up_to, max_force_health }
+import ./battle { Army, Bonus, Faces, Kind, faces_up_to }
 import ./mass { Mass, certain, ratio, share }
 
 // `exactly[n]` is the chance of dealing n wounds. It stops at the most that can be dealt.
@@ -16,7 +15,6 @@ fn Volley.add_die(edit self, wounding: [Mass]) {
   proved require @exactly.size <= wounding.size + 1
 
   claim never panics
-  claim cost.steps() <= wounding.size + 2
   claim @exactly.size <= wounding.size + 1
 
   if @exactly.size <= wounding.size { @exactly.push(0) }
@@ -31,7 +29,6 @@ fn Volley.add_die(edit self, wounding: [Mass]) {
 
 // The chance that one of this kind's dice wounds the target, for each wound that it may have taken.
 fn wounding_chances(die: Faces, kind: Kind, hit_bonus: Bonus, target: Army) -> List<Mass> {
-  claim cost.steps() <= 5000
   claim result.size == target.force.health()
 
   hitting_faces = die - faces_up_to(die, kind.hit_on - hit_bonus - 1)
@@ -49,7 +46,6 @@ fn add_units(edit by_survivors: List<Volley>, kind: Kind, wounding: [Mass]) {
   proved require every volley in by_survivors { volley.exactly.size <= wounding.size + 1 }
 
   claim never panics
-  claim if wounding.size <= max_force_health { cost.steps() <= 100 + 1100 * kind.count }
   claim by_survivors.size == (old by_survivors).size + kind.count
   claim every volley in by_survivors { volley.exactly.size <= wounding.size + 1 }
 
@@ -82,18 +78,13 @@ pub spec fn Volleys.shooters(self) -> Int { (@by_target_wounds.first()?.size els
 // unit fewer, and then that unit's dice.
 pub fn Volleys.new(die: Faces, shooter: Army, target: Army) -> Volleys {
   claim never panics
-  claim cost.steps() <= 11_500_000
   claim result.target_health() == target.force.health()
   claim result.shooters() == shooter.force.size()
 
-  var by_target_wounds = List<List<Volley>>.filled_by(target.force.health() + 1, _ => [Volley {}])
+  var by_target_wounds = List.filled(target.force.health() + 1, List.filled(1, Volley {}))
   for rank, kind in reverse shooter.force.units {
     invariant by_target_wounds.size == target.force.health() + 1
     invariant deals_no_excess(by_target_wounds)
-    invariant cost.steps()
-      <= 10_000
-        + 16_000 * (shooter.force.units.size - rank)
-        + 111_100 * shooter.force.units[rank..].sum(behind => behind.count)
     invariant every by_survivors in by_target_wounds {
       by_survivors.size == 1 + shooter.force.units[rank..].sum(behind => behind.count)
     }

@@ -82,6 +82,12 @@ fn check_hardest_questions(port: net.Port) {
     (question(horde, horde), `"unresolved":99.992718`),
     (question(glacier, glacier, `,"rules":{"die":100}`), `"unresolved":100.000000`),
     (question(horde.replace("100", "0"), horde, search), `"status":"unresolved"`),
+
+    // Nearly all of this is working out volleys for 101 tries, which the work limit doesn't count.
+    (
+      question(horde.replace("100", "0"), horde, search + `,"rules":{"max_rounds":1}`),
+      `"status":"out_of_reach","added":100`,
+    ),
   ] {
     answer = ask(socket, hard)
     if not answer.contains(expected) { panic("expected {expected} in {answer}") }
