@@ -124,22 +124,65 @@ fn check_flood(port: net.Port) {
   if Set.of(answers).size != 1 { panic("the load changed an answer") }
 }
 
-fn main() {
+// Linux gives every address in 127.0.0.0/8 to this machine, so each can play another machine.
+fn socket_on(machine: Int) -> net.Socket {
+  address = net.any_host("127.1.{machine / 200}.{1 + machine % 200}")
+  :ok(socket) = Udp.listen(address, 0) else panic("there's no socket on {address}")
+  socket
+}
+
+// A search that takes about half a second.
+fn slow_question() -> Text {
+  question(
+    horde.replace("100", "0"),
+    horde,
+    `,"reinforce":{"side":"attacker","unit":"orc","target":90}`,
+  )
+}
+
+// Twenty sockets on one machine each stay within their own backlog.
+fn check_flood_from_many_sockets(port: net.Port) {
+  sockets = List.filled_by(20, _ => socket_on(0))
+  for socket in sockets {
+    for _ in 0..60 { _ = Udp.send(socket, "127.0.0.1", port, slow_question()) }
+    _ = tasks.sleep(10ms)
+  }
+
+  asked_at = Clock.monotonic()
+  _ = ask(connect(port), question(lone_orc, lone_orc))
+  if Clock.monotonic() - asked_at > 12s { panic("the other editor's reply was late") }
+}
+
+// The server gets the usual limit on open files, and not this machine's, since the runtime sizes
+// its pools by that.
+fn with_server(port: net.Port, check: fn()) {
   program = Env.get("PROGRAM") else panic("PROGRAM isn't set")
-  port = settings.port("PORT") else panic("PORT isn't set")
   command = exec.any_program(program, ["--listen", "127.0.0.1:{port}"])
-  :started(server) = exec.start(command, exec.Start { output: :pipe, error: :inherit })
-    else panic("the server didn't start")
+  var start = exec.Start { output: :pipe, error: :inherit }
+  if Process.system() is :linux {
+    start.limits = [exec.ResourceLimit { resource: :files, soft: 1024, hard: 1024 }]
+  }
+
+  :started(server) = exec.start(command, start) else panic("the server didn't start")
   if Exec.stream(server, :output)?.next() is none { panic("the server didn't start") }
 
-  check_largest_datagram(port)
-  check_hostile_datagrams(port)
-  check_hardest_questions(port)
-  check_flood(port)
+  check()
 
   // On Windows, :term is a kill.
   stopped = exec.stop(server, :term, 10s)
   if stopped is not :exited(0) and Process.system() is not :windows {
     panic("the server didn't stop cleanly")
   }
+}
+
+fn main() {
+  port = settings.port("PORT") else panic("PORT isn't set")
+  with_server(port, () => {
+    check_largest_datagram(port)
+    check_hostile_datagrams(port)
+    check_hardest_questions(port)
+    check_flood(port)
+  })
+
+  if Process.system() is :linux { with_server(port, () => check_flood_from_many_sockets(port)) }
 }
