@@ -140,17 +140,51 @@ fn slow_question() -> Text {
   )
 }
 
-// Twenty sockets on one machine each stay within their own backlog.
-fn check_flood_from_many_sockets(port: net.Port) {
-  sockets = List.filled_by(20, _ => socket_on(0))
-  for socket in sockets {
-    for _ in 0..60 { _ = Udp.send(socket, "127.0.0.1", port, slow_question()) }
-    _ = tasks.sleep(10ms)
+// The ways to share out a flood. `sockets` is for each machine, and `questions` for each socket.
+table Flood       | machines: Int | sockets: Int | questions: Int {
+  deep_backlogs   | 1             | 20           | 60
+  socket_for_each | 1             | 400          | 1
+  deep_and_wide   | 1             | 400          | 8
+  a_few_machines  | 8             | 8            | 60
+  many_machines   | 400           | 1            | 8
+}
+
+fn Flood.send(self, port: net.Port) {
+  slow = slow_question()
+  var sockets = List<net.Socket>(), sent = 0
+  for machine in 0..@machines {
+    for _ in 0..@sockets { sockets.push(socket_on(machine)) }
   }
 
+  for socket in sockets {
+    for _ in 0..@questions {
+      if Udp.send(socket, "127.0.0.1", port, slow) is not :sent { panic("the flood wasn't sent") }
+      sent += 1
+
+      // The system drops what the server has had no chance to read.
+      if sent % 50 == 0 { _ = tasks.sleep(10ms) }
+    }
+  }
+
+  _ = tasks.sleep(500ms)
+}
+
+// However a flood is shared out, an editor on another machine hears back within the server's 10
+// seconds. If it all comes from one machine, that editor gets its answer, and soon.
+fn check_bystander(port: net.Port, flood: Flood) {
+  flood.send(port)
   asked_at = Clock.monotonic()
-  _ = ask(connect(port), question(lone_orc, lone_orc))
-  if Clock.monotonic() - asked_at > 12s { panic("the other editor's reply was late") }
+  reply = ask(connect(port), question(lone_orc, lone_orc))
+  waited = Clock.monotonic() - asked_at
+  is_served = if flood.machines == 1 {
+    reply.contains("chances") and waited < 4s
+  } else {
+    (reply.contains("chances") or reply.contains("busy")) and waited < 12s
+  }
+
+  if not is_served {
+    panic("{flood.name}: the other editor waited {waited} for {reply}")
+  }
 }
 
 // The server gets the usual limit on open files, and not this machine's, since the runtime sizes
@@ -184,5 +218,7 @@ fn main() {
     check_flood(port)
   })
 
-  if Process.system() is :linux { with_server(port, () => check_flood_from_many_sockets(port)) }
+  if Process.system() is :linux {
+    for flood in Flood.all { with_server(port, () => check_bystander(port, flood)) }
+  }
 }
