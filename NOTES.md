@@ -32,4 +32,7 @@ SPEC.md is a brief, so these were decided without the owner.
 - A misspelled or unknown member is refused, and never ignored.
 - There's no reply to a datagram that doesn't begin as a JSON object does, that has an `error` member,
   or that's too short for its refusal to fit in four times its size.
-- A question gets `busy` if its socket already has 64 in progress, or if it isn't answered in 10 seconds.
+- A question gets `busy` at once if there are already 64 in progress from its socket, 512 from its
+  machine's address or 2,048 in all. It also gets `busy` if it isn't answered in 10 seconds.
+- A machine's questions run one for each of the server's cores, so editors that share an address can
+  keep each other waiting.

@@ -3,6 +3,7 @@
 // A UDP server that works out a battle's odds. Each datagram is a whole question, and nothing is
 // kept from one to the next.
 
+import addr
 import cli
 import cores
 import io
@@ -14,9 +15,12 @@ import ./protocol
 
 const max_datagram_size = 65_535  // UDP can't carry more.
 
-// Beyond either of these, an editor is told that the server is busy.
+// Beyond any of these, an editor is told that the server is busy. A backlog counts the questions
+// that are in progress, and the server's own bounds its memory.
 const patience = 10s
-const backlog = slots.Limit { name: "backlog", max_per_key: 64 }
+const socket_backlog = slots.Limit { name: "socket", max_per_key: 64 }
+const machine_backlog = slots.Limit { name: "machine", max_per_key: 512 }
+const server_backlog = slots.Limit { name: "server", max_per_key: 2048 }
 
 data Datagram { sender: net.Peer, bytes: List<u8> }
 
@@ -29,29 +33,42 @@ fn next_datagram(socket: net.Socket) -> tasks.Next<Datagram> {
   }
 }
 
-// Works out the reply on a helper thread. An editor's questions take turns, so that one who drags a
-// large army about can't keep the others waiting.
-fn reply_in_turn(datagram: Datagram) -> Text? {
-  editor = "{datagram.sender.endpoint() else panic("a UDP sender has an address")}"
-  computed = tasks.limit_waits(patience, () => {
-    try slots.try_run(backlog, editor, () => {
-      try slots.run_when_free(editor, () => 1, patience, () => {
-        cores.compute(() => protocol.reply_to(datagram.bytes))
-      })
+// Returns none at once, and doesn't call `work`, if one of the backlogs is full.
+fn if_room<R>(sender: addr.Endpoint, work: fn() -> R?) -> R? {
+  try slots.try_run(socket_backlog, "{sender}", () => {
+    try slots.try_run(machine_backlog, "{sender.address}", () => {
+      try slots.try_run(server_backlog, "", work)
     })
   })
+}
 
-  computed else protocol.busy_reply_to(datagram.bytes)
+// A socket's questions run one at a time, and a machine's one for each core. So an editor who drags
+// a large army about can't keep other machines waiting, even with a new socket for each question.
+fn in_turn<R>(sender: addr.Endpoint, work: fn() -> R?) -> R? {
+  try slots.run_when_free("{sender}", () => 1, patience, () => {
+    try slots.run_when_free("{sender.address}", () => cores.count(), patience, work)
+  })
+}
+
+// Returns none if the server is too busy for this sender's work.
+fn unless_busy<R>(sender: addr.Endpoint, work: fn() -> R?) -> R? {
+  tasks.limit_waits(patience, () => if_room(sender, () => in_turn(sender, work)))
 }
 
 fn handle_datagram(socket: net.Socket, datagram: Datagram) {
-  reply = reply_in_turn(datagram) else return
-  _ = Udp.reply(socket, datagram.sender, reply)  // If it's lost, the editor asks again.
+  sender = datagram.sender.endpoint() else panic("a UDP sender has an address")
+  computed = unless_busy(sender, () => cores.compute(() => protocol.reply_to(datagram.bytes)))
+  reply = computed else protocol.busy_reply_to(datagram.bytes)
+  if reply is some(text) {
+    _ = Udp.reply(socket, datagram.sender, text)  // If it's lost, the editor asks again.
+  }
 }
 
-// Gives each datagram a task of its own, until it's canceled or the socket fails.
+// Gives each datagram a task of its own, until it's canceled or the socket fails. The backlogs
+// limit the tasks, since a pool that was full would stop reading, and nobody would be told why.
 fn serve(socket: net.Socket) -> Bool {
   tasks.workers<Datagram>(
+    max_tasks: tasks.unlimited,
     limits: tasks.request_limits,
     () => next_datagram(socket),
     datagram => handle_datagram(socket, datagram),

@@ -43,3 +43,45 @@ test "the server stops promptly when it's told to" {
     expect since.exit_codes() == [0] and checkpoint().at - since.at < 1000
   })
 }
+
+fn sender(machine: Int, socket: Int) -> addr.Endpoint {
+  addr.Endpoint { address: :v4(u32(machine)), port: u16(socket) }
+}
+
+// Every sender asks at once for work that takes this long. Returns how long each waited for it, or
+// none for one that was told that the server is busy.
+fn waits(senders: [addr.Endpoint], work: Duration) -> List<Duration?> {
+  start = Clock.monotonic()
+  tasks.map(senders, max_tasks: tasks.unlimited, from => {
+    unless_busy(from, () => if tasks.sleep(work) is :woke {
+      Clock.monotonic() - start
+    } else {
+      none
+    })
+  })
+}
+
+test "a full backlog is served, one more is turned away, and then there's room again" {
+  (senders, room) = each(
+    (List.filled(65, sender(0, 0)), 64),
+    (List.filled_by(513, n => sender(0, n)), 512),
+    (List.filled_by(2049, n => sender(n % 5, n)), 2048),
+  )
+  for _ in 0..2 {
+    expect waits(senders, work: 1ms).count(wait => wait is not none) == room
+  }
+}
+
+test "questions that ran out of time leave room for more" {
+  crowd = List.filled_by(512, n => sender(0, n / 8))
+  start = Clock.monotonic()
+  expect waits(crowd, work: 60s).all(wait => wait is none)
+  expect Clock.monotonic() - start < 11s
+  expect waits(crowd, work: 1ms).all(wait => wait is not none)
+}
+
+test "one machine's flood doesn't delay another machine" {
+  sockets = each(1, 8, 512, 3000)
+  flood = List.filled_by(3000, n => sender(0, n % sockets))
+  expect waits(flood + [sender(1, 0)], work: 1s).last() is some(some(wait)) and wait < 1.1s
+}
