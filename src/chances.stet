@@ -132,6 +132,13 @@ pub fn Chances.swapped(self) -> Chances {
 
 // Shares each pair of mirrored outcomes equally between the sides.
 pub fn Chances.evened(self) -> Chances {
+  claim 2 * result.attacker_victory.units == @attacker_victory.units + @defender_victory.units
+  claim 2 * result.attacker_retreat.units == @attacker_retreat.units + @defender_retreat.units
+  claim result.defender_victory == result.attacker_victory
+  claim result.defender_retreat == result.attacker_retreat
+  claim (result.both_retreat, result.both_destroyed, result.stalemate, result.unresolved)
+    == (@both_retreat, @both_destroyed, @stalemate, @unresolved)
+
   victory = Points.units((@attacker_victory + @defender_victory).units / 2)
   retreat = Points.units((@attacker_retreat + @defender_retreat).units / 2)
   Chances {

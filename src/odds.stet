@@ -24,6 +24,16 @@ pub fn Odds.of(battle: Battle, work_limit: Size) -> Odds {
   claim 0 <= result.work < max(work_limit, 1) + max_round_work
   claim result.chances.unresolved == 0 or result.work >= work_limit
 
+  // Unless nothing tells the armies apart, each gets just what the rounds gave it.
+  claim if battle.attacker != battle.defender or battle.rules.first_strike is not none {
+    (battle.rules.first_strike != :defender and result == fight_as_given(battle, work_limit))
+      or any mirror: Battle {
+        are_swapped_battles(battle, mirror)
+          and mirror.rules.first_strike != :defender
+          and are_mirrored(result, fight_as_given(mirror, work_limit))
+      }
+  }
+
   if battle.attacker == battle.defender and battle.rules.first_strike is none {
     odds = fight_as_given(battle, work_limit)
     Odds { ..odds, chances: odds.chances.evened(), defender_losses: odds.attacker_losses }

@@ -60,6 +60,17 @@ test "the odds are those of a plain model" (seed: u32) {
   expect_verdict(battle, model.play(battle, battle.rules.max_rounds else 700))
 }
 
+test "a force that meets itself has the odds of a plain model, on any ground" (
+  seed: u32,
+  is_same_ground: Bool,
+) {
+  set_time_limit(120s)
+  var battle = small_battle(seed)
+  battle.defender.force = battle.attacker.force
+  if is_same_ground { battle.defender.ground = battle.attacker.ground }
+  expect_verdict(battle, model.play(battle, battle.rules.max_rounds else 700))
+}
+
 // The model's time grows with the positions that a battle can reach, so a full force either has a
 // small enemy or fights one round.
 table Shape      | health: (Int, Int) | max_rounds: Int? {
