@@ -169,3 +169,14 @@ test "any numbers that are allowed give odds, which only the work limit leaves u
   expect odds.defender_losses.average.units <= 100 * battle.defender.force.size()
   expect Odds.of(battle.swapped(), work) == odds.swapped()
 }
+
+// The claims trust the rounds' own count of work, so they'd allow giving up on a long battle.
+test "the slowest duel is fought to its end, within the default work limit" {
+  set_time_limit(120s)
+
+  // Each wounds once in 10,000 rounds, so both fall together once in 19,999 duels.
+  turtle = Kind { ..orc, hit_on: 100, armor: 99 }
+  chances = Odds.of(versus(turtle, turtle, Rules { die: 100 }), 20_000_000).chances
+  expect chances.attacker_victory == 49.9975 and chances.defender_victory == 49.9975
+  expect chances.both_destroyed == 0.005 and chances.unresolved == 0
+}
