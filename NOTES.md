@@ -1,28 +1,5 @@
 # Notes
 
-## Open questions
-SPEC.md is a brief, so these were decided without the owner.
-
-- **Which rules can a designer write?** They set the numbers (die, hit rolls, armor, fleeing, terrain)
-  in one fixed order of play. There's no scripting, and no rerolls or critical hits.
-- **What is a stalemate?** A battle that can never end, or that's still on after the designer's last
-  round. A battle that the server had no time to finish is unresolved, and never a stalemate.
-- **Does an enemy's retreat count toward a target chance?** Yes: the target is the chance of holding
-  the field.
-- **Who may ask?** Anyone who can reach the port. There's no sign-in, so it belongs on the designer's
-  machine or the studio's network.
-- **Does a target of 100 mean certainty?** No. A target is compared with the chance rounded to four
-  places, so 99.99996 reaches 100. Six orcs "reach" it against one, though they can still lose. The
-  alternative is to require that nothing else can happen, which few battles would meet.
-- **Is the most work that a question may ask for enough?** It's 20,000,000 steps. That leaves 100
-  against 100, with `hit_on` 4 and `armor` 3, 97% unresolved, and a search from 1 against 70 of them
-  gives up just short of its target. A higher limit would finish those, and make floods cost more.
-- **Should losses be shown for a battle that's mostly unresolved?** They are, as the losses so far,
-  which can be 0 for a battle that's sure to kill someone. The alternative is to leave them out.
-- **Should an editor's newest question replace its older ones?** No, they're answered in order. So an
-  editor that sends every frame of a drag gets stale odds for seconds, and may get `busy` for the
-  position that it ends on. Dropping the older ones would suit a drag, but not a batch.
-
 ## Rules that must always hold
 1. The chances add up to exactly one hundred percent, and none is negative.
 2. The odds are the ones that my dice rules give. What the server didn't finish working out is shown
@@ -31,8 +8,23 @@ SPEC.md is a brief, so these were decided without the owner.
 4. If the rules favor neither side, swapping the armies swaps their odds, to the last digit.
 5. If I'm told that some reinforcements reach my target, they do, and no fewer would.
 6. No datagram can stop the server or keep it working without end.
+7. One machine's slow searches don't hold up another machine's duel.
+8. If a question was fully worked out within one work limit, a higher limit gives it the same reply,
+   and no more slowly.
 
 ## Other rules that a user would notice
+- `work_limit` may be 1 to 100,000,000, and is 100,000,000 if the question doesn't give it.
+- A question is fully worked out if the work limit cut nothing short. One that was cut short with too
+  little left to show as `unresolved` is fought on under a higher limit, which can move a last digit.
+- Designers set the numbers in one fixed order of play. There's no scripting, and no rerolls or
+  critical hits.
+- A stalemate is a battle that can never end, or that's still on after `max_rounds`.
+- An enemy's retreat counts toward a target.
+- A target is compared with the chance rounded to four places, and 100 is no exception.
+- An unresolved battle still shows its losses so far, which can be 0.
+- There's no sign-in, so anyone who can reach the port may ask.
+- An editor's questions, which are those from one socket, are answered in order, and a newer one
+  replaces none. Only a `busy` may come out of turn.
 - No roll always hits or always misses, so terrain or armor can make a wound certain or impossible.
 - A wounded unit fights at full strength and isn't a loss. Nor is one that flees, and there's no pursuit.
 - A force with no units loses at once, and two such forces count as both destroyed.
