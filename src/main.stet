@@ -45,14 +45,19 @@ fn if_room<R>(sender: addr.Endpoint, work: fn() -> R?) -> R? {
 // A socket's questions run one at a time, and a machine's one for each core. So an editor who drags
 // a large army about can't keep other machines waiting, even with a new socket for each question.
 fn in_turn<R>(sender: addr.Endpoint, work: fn() -> R?) -> R? {
+  deadline = Clock.monotonic() + patience
   try slots.run_when_free("{sender}", () => 1, patience, () => {
-    try slots.run_when_free("{sender.address}", () => cores.count(), patience, work)
+    // A line lets others pass a task that's near its deadline, which would put a socket's answers
+    // out of order. So the task is given its deadline only once it has left that line.
+    tasks.limit_waits(deadline - Clock.monotonic(), () => {
+      try slots.run_when_free("{sender.address}", () => cores.count(), patience, work)
+    })
   })
 }
 
 // Returns none if the server is too busy for this sender's work.
 fn unless_busy<R>(sender: addr.Endpoint, work: fn() -> R?) -> R? {
-  tasks.limit_waits(patience, () => if_room(sender, () => in_turn(sender, work)))
+  if_room(sender, () => in_turn(sender, work))
 }
 
 fn handle_datagram(socket: net.Socket, datagram: Datagram) {

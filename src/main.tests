@@ -48,16 +48,17 @@ fn sender(machine: Int, socket: Int) -> addr.Endpoint {
   addr.Endpoint { address: :v4(u32(machine)), port: u16(socket) }
 }
 
+// Works for this long, and returns the time since `start`, or none if it ran out of time.
+fn finish_time(start: MonotonicTime, work: Duration) -> Duration? {
+  if tasks.sleep(work) is :woke { Clock.monotonic() - start } else { none }
+}
+
 // Every sender asks at once for work that takes this long. Returns how long each waited for it, or
 // none for one that was told that the server is busy.
 fn waits(senders: [addr.Endpoint], work: Duration) -> List<Duration?> {
   start = Clock.monotonic()
   tasks.map(senders, max_tasks: tasks.unlimited, from => {
-    unless_busy(from, () => if tasks.sleep(work) is :woke {
-      Clock.monotonic() - start
-    } else {
-      none
-    })
+    unless_busy(from, () => finish_time(start, work))
   })
 }
 
@@ -84,4 +85,18 @@ test "one machine's flood doesn't delay another machine" {
   sockets = each(1, 8, 512, 3000)
   flood = List.filled_by(3000, n => sender(0, n % sockets))
   expect waits(flood + [sender(1, 0)], work: 1s).last() is some(some(wait)) and wait < 1.1s
+}
+
+// The third slow question runs out of time, and leaves most of the quick ones short of it.
+test "an editor's questions are answered in order, even after one has run out of time" {
+  slow = List.filled_by(3, n => (10ms * n, 4s))
+  quick = List.filled_by(9, n => (900ms * (n + 1), 1ms))
+  start = Clock.monotonic()
+  answered_at = tasks.map(slow + quick, max_tasks: tasks.unlimited, ((sent_after, work)) => {
+    _ = tasks.sleep(sent_after)
+    unless_busy(sender(0, 0), () => finish_time(start, work))
+  })
+
+  expect answered_at[2] is none and answered_at.count(at => at is none) == 1
+  expect answered_at.filter_map(at => at).is_sorted()
 }
