@@ -171,7 +171,7 @@ test "any numbers that are allowed give odds, which only the work limit leaves u
 }
 
 // The claims trust the rounds' own count of work, so they'd allow giving up on a long battle.
-test "the slowest duel is fought to its end, within the default work limit" {
+test "the slowest duel is fought to its end, within a fifth of the default work limit" {
   set_time_limit(120s)
 
   // Each wounds once in 10,000 rounds, so both fall together once in 19,999 duels.

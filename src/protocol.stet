@@ -11,7 +11,7 @@ const max_amplification = 4
 const max_message_size = 300
 const byte_order_mark = "\u{feff}"  // Some Windows libraries begin their text with it.
 
-const max_work = 20_000_000
+const max_work = 100_000_000
 type WorkLimit = Int where 1 <= it <= max_work
 
 data Question is Json {

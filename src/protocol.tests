@@ -260,7 +260,7 @@ test "each number is accepted at both ends of its range, and refused beyond them
     (`"id":7`, `"terrain":{"attacker":{"hit":N,"armor":N,"morale":N}}`, -100, 100),
     (`"id":7`, `"rules":{"die":N}`, 2, 100),
     (`"id":7`, `"rules":{"max_rounds":N}`, 1, Int.max_value()),
-    (`"id":7`, `"work_limit":N`, 1, 20_000_000),
+    (`"id":7`, `"work_limit":N`, 1, 100_000_000),
     (`"id":7`, `"reinforce":{"side":"attacker","unit":"orc","target":N}`, 0, 100),
     (`"id":7`, `"reinforce":{"side":"attacker","unit":"orc","target":9,"max_added":N}`, 0, 100),
   )
@@ -279,4 +279,75 @@ test "a force lists 1 to 12 kinds" {
   orc = `{"name":"orc","count":1,"hit_on":4}`
   question = duel.replace(orc, List.filled(kinds, orc).join(","))
   expect reply(question).contains(if 1 <= kinds <= 12 { "chances" } else { "1 to 12 kinds" })
+}
+
+// Each side has one kind of unit, which is named orc and has these other members.
+fn orcs_question(attacker: Str, defender: Str, more: Str = "") -> Text {
+  force = `{"units":[{"name":"orc",STATS}]}`
+  (attacking, defending) = (force.replace("STATS", attacker), force.replace("STATS", defender))
+  "\{\"attacker\":{attacking},\"defender\":{defending}{more}}"
+}
+
+fn even_battle(side: Str, more: Str = "") -> Answer {
+  json.decode_strict<Answer>(reply(orcs_question(side, side, more)))
+}
+
+const hundred_orcs = `"count":100,"hit_on":4,"armor":3`
+
+test "100 against 100 is fought to its end, at a default work limit of 100,000,000" {
+  set_time_limit(120s)
+  answered = even_battle(hundred_orcs)
+  chances = answered.chances
+  expect chances.attacker_victory == 49.980575 and chances.defender_victory == 49.980575
+  expect chances.both_destroyed == 0.03885 and chances.unresolved == 0
+  expect even_battle(hundred_orcs, `,"work_limit":100000000`) == answered
+  expect reply(orcs_question(hundred_orcs, hundred_orcs, `,"work_limit":100000001`))
+    .contains(`"error":"bad_question"`)
+}
+
+test "a work limit of 20,000,000 leaves most of that battle unresolved" {
+  set_time_limit(120s)
+  chances = even_battle(hundred_orcs, `,"work_limit":20000000`).chances
+  expect chances.attacker_victory == 1.702786 and chances.defender_victory == 1.702786
+  expect chances.unresolved == 96.594428
+}
+
+test "a duel between two bosses is fought to its end" {
+  set_time_limit(120s)
+  Answer { chances, losses, .. } = even_battle(`"count":1,"health":100,"hit_on":5,"armor":4`)
+  expect chances.attacker_victory == 49.833146 and chances.defender_victory == 49.833146
+  expect chances.both_destroyed == 0.333708 and chances.unresolved == 0
+  expect losses.attacker.average == 0.5 and losses.defender.average == 0.5
+}
+
+test "ten tough units against ten are fought to the end" {
+  set_time_limit(120s)
+  chances = even_battle(`"count":10,"health":10,"hit_on":5,"armor":5`).chances
+  expect chances.attacker_victory == 49.98675 and chances.defender_victory == 49.98675
+  expect chances.both_destroyed == 0.0265 and chances.unresolved == 0
+}
+
+test "a battle that outlasts the most work is unresolved, and shows its losses so far" {
+  set_time_limit(120s)
+  glacier = `"count":1,"health":100,"hit_on":100,"armor":99`
+  Answer { chances, losses, .. } = even_battle(glacier, `,"rules":{"die":100}`)
+  expect chances.unresolved == 100
+  expect losses.attacker.average == 0 and losses.defender.average == 0
+}
+
+test "it takes 73 more soldiers to beat 70 three times in four" {
+  set_time_limit(120s)
+  question = orcs_question(
+    `"count":1,"hit_on":4,"armor":3`,
+    `"count":70,"hit_on":4,"armor":3`,
+    `,"reinforce":{"side":"attacker","unit":"orc","target":75}`,
+  )
+  expect json.decode_strict<Answer>(reply(question)).reinforce
+    == Reinforcement { status: :reached, added: 73, chance: 75.5636 }
+}
+
+test "a target of 100 is reached by a force that can still lose" {
+  found = duel_with(`"reinforce":{"side":"attacker","unit":"orc","target":100}`)
+  expect found.reinforce == Reinforcement { status: :reached, added: 5, chance: 100 }
+  expect found.chances.attacker_victory < 100
 }

@@ -39,6 +39,7 @@ fn question(attacker: Str, defender: Str, more: Str = "") -> Text {
 
 const lone_orc = `"count":1,"hit_on":4`
 const horde = `"count":100,"hit_on":6,"dice":10,"armor":5`
+const quick_limit = `,"work_limit":20000000`
 
 fn check_largest_datagram(port: net.Port) {
   duel = question(lone_orc, lone_orc)
@@ -79,9 +80,10 @@ fn check_hardest_questions(port: net.Port) {
   glacier = `"count":1,"health":100,"hit_on":100,"armor":99`
   search = `,"reinforce":{"side":"attacker","unit":"orc","target":90}`
   for (hard, expected) in [
-    (question(horde, horde), `"unresolved":99.992718`),
+    (question(horde, horde), `"unresolved":0.000000`),
+    (question(horde, horde, quick_limit), `"unresolved":99.992718`),
     (question(glacier, glacier, `,"rules":{"die":100}`), `"unresolved":100.000000`),
-    (question(horde.replace("100", "0"), horde, search), `"status":"unresolved"`),
+    (question(horde.replace("100", "0"), horde, search + quick_limit), `"status":"unresolved"`),
 
     // Nearly all of this is working out volleys for 101 tries, which the work limit doesn't count.
     (
@@ -93,6 +95,29 @@ fn check_hardest_questions(port: net.Port) {
     if not answer.contains(expected) { panic("expected {expected} in {answer}") }
     if ask(socket, hard) != answer { panic("the same question got another answer") }
   }
+}
+
+// The slowest search that's known. Its rounds are so small that each step costs the most.
+fn slowest_search(more: Str = "") -> Text {
+  turtle = `"count":1,"hit_on":100,"armor":99`
+  search = `,"rules":{"die":100},"reinforce":{"side":"attacker","unit":"orc","target":100}`
+  question(turtle + `,"dice":0`, turtle, search + more)
+}
+
+// The default limit is five times the quick one, which takes a build that isn't optimized past the
+// server's 10 seconds. `stet test --thorough` runs this on an optimized one.
+fn check_slowest_search(port: net.Port) {
+  socket = connect(port)
+  asked_at = Clock.monotonic()
+  quick = ask(socket, slowest_search(quick_limit))
+  if not quick.contains(`"status":"unresolved","added":13,`) { panic("the search gave {quick}") }
+  if (Clock.monotonic() - asked_at) * 5 > 7s {
+    Log.line("skipped the slowest search at the default limit, since this build is too slow for it")
+    return
+  }
+
+  full = ask(socket, slowest_search())
+  if not full.contains(`"status":"unresolved","added":24,`) { panic("the search gave {full}") }
 }
 
 // One editor sends more than the server will hold for it. Another is answered before those are.
@@ -131,7 +156,7 @@ fn socket_on(machine: Int) -> net.Socket {
   socket
 }
 
-// A search that takes about half a second.
+// A search that takes about two seconds.
 fn slow_question() -> Text {
   question(
     horde.replace("100", "0"),
@@ -215,6 +240,7 @@ fn main() {
     check_largest_datagram(port)
     check_hostile_datagrams(port)
     check_hardest_questions(port)
+    check_slowest_search(port)
     check_flood(port)
   })
 
