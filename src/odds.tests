@@ -180,3 +180,14 @@ test "the slowest duel is fought to its end, within a fifth of the default work 
   expect chances.attacker_victory == 49.9975 and chances.defender_victory == 49.9975
   expect chances.both_destroyed == 0.005 and chances.unresolved == 0
 }
+
+test "a battle that's fully worked out has the same odds, for the same work, at a higher limit" (
+  seed: u32,
+  spare: u8,
+) {
+  set_time_limit(120s)
+  battle = large_battle(seed, (12, 12), max_rounds: none)
+  patient = Odds.of(battle, plenty_of_work)
+  if patient.work >= plenty_of_work { return }  // It may have been cut short.
+  expect Odds.of(battle, patient.work + Int(spare)) == patient
+}

@@ -106,3 +106,15 @@ test "the number found is the first that a plain model accepts" (
 
   expect found == (:out_of_reach, 3)
 }
+
+test "a search that's fully worked out finds the same, for the same work, at a higher limit" (
+  seed: u32,
+  side: Side,
+  target: TargetPercent,
+) {
+  set_time_limit(120s)
+  battle = small_battle(seed)
+  request = Request { side, unit: "kind 0", target, max_added: 3 }
+  patient = search(battle, request, plenty_of_work)
+  expect search(battle, request, patient.work) == patient
+}

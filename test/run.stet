@@ -1,5 +1,6 @@
 // Checks the built server, for what a simulation can't show: real sockets, speed and load.
 // The program's path is in PROGRAM, and a free port is in PORT.
+import cores
 import exec
 import net
 import settings
@@ -212,6 +213,27 @@ fn check_bystander(port: net.Port, flood: Flood) {
   }
 }
 
+// One machine gives every core the slowest search. Another's duel doesn't wait for one to end.
+fn check_duel_beside_slowest_searches(port: net.Port) {
+  var sockets = List<net.Socket>(), reply = List<u8>()
+  for _ in 0..cores.count() {
+    socket = socket_on(0)
+    sent = Udp.send(socket, "127.0.0.1", port, slowest_search())
+    if sent is not :sent { panic("the search wasn't sent") }
+    sockets.push(socket)
+  }
+
+  _ = tasks.sleep(100ms)
+  boss = `"count":1,"health":100,"hit_on":5,"armor":4`
+  duel = ask(connect(port), question(boss, boss))
+  if not duel.contains(`"unresolved":0.000000`) { panic("the duel gave {duel}") }
+  for socket in sockets {
+    if Udp.receive_now(socket, edit reply, 65_535) is :ok(_, _) {
+      panic("the duel waited for a search to end")
+    }
+  }
+}
+
 // The server gets the usual limit on open files, and not this machine's, since the runtime sizes
 // its pools by that.
 fn with_server(port: net.Port, check: fn()) {
@@ -245,6 +267,7 @@ fn main() {
   })
 
   if Process.system() is :linux {
+    with_server(port, () => check_duel_beside_slowest_searches(port))
     for flood in Flood.all { with_server(port, () => check_bystander(port, flood)) }
   }
 }
