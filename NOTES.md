@@ -11,13 +11,20 @@
 7. One machine's slow searches don't hold up another machine's duel.
 8. If a question was fully worked out within one work limit, a higher limit gives it the same reply,
    and no more slowly.
+9. One die never harms more than one unit, so a side never loses more units in a round than there were
+   dice rolled at it.
+10. On an idle server, even the slowest question gets an answer, and not `busy`, whatever its weapons.
 
 ## Other rules that a user would notice
 - `work_limit` may be 1 to 100,000,000, and is 100,000,000 if the question doesn't give it.
 - A question is fully worked out if the work limit cut nothing short. One that was cut short with too
   little left to show as `unresolved` is fought on under a higher limit, which can move a last digit.
-- Designers set the numbers in one fixed order of play. There's no scripting, and no rerolls or
-  critical hits.
+- Designers set the numbers in one fixed order of play. There's no scripting.
+- A critical hit deals its own `damage` even if that's less than the kind's. If its `on` is above the
+  die's faces, it never happens.
+- A unit's `range` lengthens the approach even if it has no dice, or dies before they meet.
+- The work limit can end a battle during the approach. What's left is then unresolved, even if it
+  would have been a stalemate in round 1.
 - A stalemate is a battle that can never end, or that's still on after `max_rounds`.
 - An enemy's retreat counts toward a target.
 - A target is compared with the chance rounded to four places, and 100 is no exception.
