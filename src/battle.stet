@@ -8,6 +8,7 @@ const max_kinds = 12
 pub type Name = Text where 1 <= it.size <= 64
 pub type Count = Int where 0 <= it <= max_force_health
 pub type Health = Int where 1 <= it <= max_force_health
+pub type Damage = Int where 1 <= it <= 100
 pub type Dice = Int where 0 <= it <= 10
 pub type Faces = Int where 2 <= it <= 100
 pub type Roll = Int where 1 <= it <= 100
@@ -25,6 +26,7 @@ pub data Kind is Json {
   health: Health = 1,
   armor: Rating = 0,   // The highest roll that blocks a hit.
   pierce: Rating = 0,  // How much of the target's armor this unit ignores.
+  damage: Damage = 1,  // The health that a hit takes from the unit in front.
 }
 
 // Once a force has lost `at_losses` percent of its units, it rolls a die after every round, and

@@ -34,25 +34,39 @@ fn Camp.new(die: Int, army: Army, enemy: Army) -> Camp {
   Camp { army, lines, fleeing, wounding }
 }
 
-// The stages that the enemy may be left at, after all of this camp's dice.
+// The stage after a hit on its front unit, which can lose no more health than it has.
+fn Camp.after_hit(self, stage: Int, damage: Int) -> Int {
+  stage + min(damage, @lines[stage][0].health)
+}
+
+// The stages that the enemy may be left at, after all of this camp's dice. The first is always the
+// one that it began at.
 fn Camp.shoot(self, stage: Int, enemy: Camp, enemy_stage: Int) -> List<(Int, F64)> {
-  var reached: List<(Int, F64)> = [(enemy_stage, 1.0)]
+  var reached = List.filled(enemy.lines.size, 0.0)
+  reached[enemy_stage] = 1.0
   for shooter in reverse @lines[stage] {
-    for _ in 0..@army.force.units[shooter.kind].dice {
-      var after = List<(Int, F64)>(), wounded = 0.0
-      for (at, chance) in reached {
-        targets = enemy.lines[at]
-        wounds = if targets.is_empty() { 0.0 } else { @wounding[shooter.kind][targets[0].kind] }
-        after.push((at, wounded + chance * (1.0 - wounds)))
-        wounded = chance * wounds
+    kind = @army.force.units[shooter.kind]
+    for _ in 0..kind.dice {
+      var after = List.filled(reached.size, 0.0)
+      for at in enemy_stage..reached.size {
+        chance = reached[at]
+        if chance == 0.0 { continue }
+        if enemy.lines[at].first() is some(target) {
+          wounds = @wounding[shooter.kind][target.kind]
+          after[at] += chance * (1.0 - wounds)
+          after[enemy.after_hit(at, kind.damage)] += chance * wounds
+        } else {
+          after[at] += chance
+        }
       }
 
-      if wounded > 0.0 { after.push((enemy_stage + after.size, wounded)) }
       reached = after
     }
   }
 
-  reached
+  List
+    .filled_by(reached.size, at => (at, reached[at]))
+    .filter(((at, chance)) => at == enemy_stage or chance > 0.0)
 }
 
 // The chance of each pair of stages, by the attacker's and then the defender's.

@@ -53,8 +53,8 @@ fn shoot(die: Int, army: Army, shooters: Line, enemy: Army, targets: Line) -> Ma
             var left = copy line
             if left.size > 0 and hit_roll + army.ground.hit >= kind.hit_on {
               armor = enemy.force.units[left[0].kind].armor + enemy.ground.armor - kind.pierce
-              if armor_roll > armor { left[0].health -= 1 }
-              if left[0].health == 0 { _ = left.remove(0) }
+              if armor_roll > armor { left[0].health -= kind.damage }
+              if left[0].health <= 0 { _ = left.remove(0) }
             }
 
             after.get_or_insert(left, 0.0) += chance / F64(die * die)

@@ -1,5 +1,7 @@
 import ./battle { Ground, Kind, Side }
-import ./samples { large_battle, small_battle }
+import ./chances { Points }
+import ./samples { chance_of, large_battle, small_battle }
+import ./tally { Outcome }
 
 const duel = """
   \{"id":7,"attacker":\{"units":[\{"name":"orc","count":1,"hit_on":4}]},
@@ -114,7 +116,7 @@ test "a damaged question gets JSON or nothing" (at: u8, byte: u8) {
 fn kind_text(kind: Kind) -> Text {
   """
     \{"name":"{kind.name}","count":{kind.count},"hit_on":{kind.hit_on},"dice":{kind.dice},
-    "health":{kind.health},"armor":{kind.armor},"pierce":{kind.pierce}}
+    "health":{kind.health},"armor":{kind.armor},"pierce":{kind.pierce},"damage":{kind.damage}}
     """
 }
 
@@ -255,6 +257,7 @@ test "each number is accepted at both ends of its range, and refused beyond them
     (in_kind, in_kind + `,"health":N`, 1, 100),
     (in_kind, in_kind + `,"armor":N`, 0, 100),
     (in_kind, in_kind + `,"pierce":N`, 0, 100),
+    (in_kind, in_kind + `,"damage":N`, 1, 100),
     (`"units"`, `"flee":{"at_losses":N},"units"`, 0, 100),
     (`"units"`, `"flee":{"at_losses":0,"morale":N},"units"`, 0, 100),
     (`"id":7`, `"terrain":{"attacker":{"hit":N,"armor":N,"morale":N}}`, -100, 100),
@@ -350,4 +353,57 @@ test "a target of 100 is reached by a force that can still lose" {
   found = duel_with(`"reinforce":{"side":"attacker","unit":"orc","target":100}`)
   expect found.reinforce == Reinforcement { status: :reached, added: 5, chance: 100 }
   expect found.chances.attacker_victory < 100
+}
+
+// A kind has a count of 1 and hits on 4, unless these members say otherwise.
+fn unit(members: Str = "", name: Str = "orc") -> Text {
+  var all: List<Text> = ["\"name\":\"{name}\""]
+  if not members.contains(`"count"`) { all.push(`"count":1`) }
+  if not members.contains(`"hit_on"`) { all.push(`"hit_on":4`) }
+  if not members.is_empty() { all.push(members) }
+  "\{{all.join(",")}}"
+}
+
+fn force_of(units: [Text], more: Str = "") -> Text { "\{\"units\":[{units.join(",")}]{more}}" }
+
+fn answer_to(attacker: Str, defender: Str, more: Str = "") -> Answer {
+  json.decode_strict<Answer>(reply("\{\"attacker\":{attacker},\"defender\":{defender}{more}}"))
+}
+
+// An outcome that isn't listed has to be impossible.
+fn expect_chances(answered: Answer, expected: [(Outcome, Points)]) {
+  for outcome in Outcome.all {
+    chance = chance_of(answered.chances, outcome)
+    if expected.first_where(listed => listed.0 == outcome) is some((_, points)) {
+      expect (chance.units - points.units).abs() <= 3
+    } else {
+      expect chance == 0
+    }
+  }
+}
+
+const dummy = unit(`"dice":0`)
+const cannon = unit(`"hit_on":1,"damage":3`)
+const one_round = `,"rules":{"max_rounds":1}`
+
+test "a cannon kills one unit with each shot" {
+  answered = answer_to(force_of([cannon]), force_of([unit(`"count":3,"dice":0`)]), one_round)
+  expect_chances(answered, [(:stalemate, 100)])
+  expect answered.losses.defender.average == 1
+}
+
+test "the order of a force decides how much damage is wasted" {
+  musket = unit(`"hit_on":1`)
+  targets = force_of([unit(`"dice":0,"health":3`), dummy])
+  expect_chances(answer_to(force_of([musket, cannon]), targets, one_round), [
+    (:attacker_victory, 100),
+  ])
+  wasteful = answer_to(force_of([cannon, musket]), targets, one_round)
+  expect_chances(wasteful, [(:stalemate, 100)])
+  expect wasteful.losses.defender.by_kind == [1, 0]
+}
+
+test "damage that's out of range is told where" {
+  expect complaint(`"count":1`, `"count":1,"damage":` + each("0", "101"))
+    == `"attacker.units[0].damage": must be 1 to 100`
 }

@@ -27,7 +27,29 @@ pub fn small_battle(seed: u32) -> Battle {
     first_strike: Side.all.get(rng.below(4)),
   }
 
-  Battle { attacker: small_army(edit rng, die), defender: small_army(edit rng, die), rules }
+  battle = Battle {
+    attacker: small_army(edit rng, die),
+    defender: small_army(edit rng, die),
+    rules,
+  }
+
+  armed(battle, edit rng)
+}
+
+// Leaves a third of battles with plain weapons. In the rest, each kind may get any of the others.
+fn armed(take battle: Battle, edit rng: random.Rng) -> Battle {
+  if rng.below(3) == 0 { return battle }
+  for edit kind in battle.attacker.force.units { arm(edit kind, edit rng) }
+  for edit kind in battle.defender.force.units { arm(edit kind, edit rng) }
+  battle
+}
+
+fn arm(edit kind: Kind, edit rng: random.Rng) {
+  if rng.chance(0.5) { kind.damage = some_damage(edit rng) }
+}
+
+fn some_damage(edit rng: random.Rng) -> Int {
+  rng.between(1, if rng.chance(0.2) { 100 } else { 4 })
 }
 
 fn small_army(edit rng: random.Rng, die: Int) -> Army {
@@ -54,11 +76,13 @@ fn small_army(edit rng: random.Rng, die: Int) -> Army {
 pub fn large_battle(seed: u32, health: (Int, Int), max_rounds: Rounds?) -> Battle {
   var rng = random.new(seed)
   die = rng.choice([6, 10, 20, 100, rng.between(2, 100)]) else never
-  Battle {
+  battle = Battle {
     attacker: large_army(edit rng, die, health.0),
     defender: large_army(edit rng, die, health.1),
     rules: Rules { die, max_rounds, first_strike: Side.all.get(rng.below(4)) },
   }
+
+  armed(battle, edit rng)
 }
 
 fn large_army(edit rng: random.Rng, die: Int, most_health: Int) -> Army {

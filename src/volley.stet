@@ -1,5 +1,5 @@
 // The wounds that one army's dice may deal to the other in a round.
-import ./battle { Army, Bonus, Faces, Kind, faces_up_to }
+import ./battle { Army, Bonus, Damage, Faces, Kind, faces_up_to }
 import ./mass { Mass, certain, ratio, share }
 
 // `exactly[n]` is the chance of dealing n wounds. It stops at the most that can be dealt.
@@ -8,50 +8,60 @@ pub type Volley { pub readonly exactly: List<Mass> = [certain] }
 
 pub fn Volley.is_harmless(self) -> Bool { @exactly.size == 1 }
 
-// Adds a die, which wounds with the chance `wounding[n]` once n wounds have been dealt. That can
-// vary because a unit that dies exposes the next one's armor. The list ends with the target's
-// health.
-fn Volley.add_die(edit self, wounding: [Mass]) {
-  proved require @exactly.size <= wounding.size + 1
+// What one die may do to the unit that's in front.
+data Blow { wounding: Mass, damage: Damage }
+
+// Adds a die, which strikes `blows[n]` once n wounds have been dealt. That can vary because a unit
+// that dies exposes the next one's armor, and a wounded one has less health to lose. The list ends
+// with the target's health.
+fn Volley.add_die(edit self, blows: [Blow]) {
+  proved require @exactly.size <= blows.size + 1
 
   claim never panics
-  claim @exactly.size <= wounding.size + 1
+  claim @exactly.size <= blows.size + 1
 
-  if @exactly.size <= wounding.size { @exactly.push(0) }
-  for dealt in reverse 0..@exactly.size - 1 {
-    moved = share(@exactly[dealt], wounding[dealt])
-    @exactly[dealt] -= moved
-    @exactly[dealt + 1] += moved
+  for dealt in reverse 0..min(@exactly.size, blows.size) {
+    blow = blows[dealt]
+    @wound(dealt, blow.damage, share(@exactly[dealt], blow.wounding))
   }
-
-  if @exactly.last() == 0 { _ = @exactly.pop() }
 }
 
-// The chance that one of this kind's dice wounds the target, for each wound that it may have taken.
-fn wounding_chances(die: Faces, kind: Kind, hit_bonus: Bonus, target: Army) -> List<Mass> {
+// Moves some of the chance of dealing `dealt` wounds to that of dealing `damage` more.
+fn Volley.wound(edit self, dealt: Int, damage: Damage, mass: Mass) {
+  if mass == 0 { return }
+  @exactly.grow_to(dealt + damage + 1, 0)
+  @exactly[dealt] -= mass
+  @exactly[dealt + damage] += mass
+}
+
+// What one of this kind's dice may do to the target, for each wound that it may have taken.
+fn blows_of(die: Faces, kind: Kind, hit_bonus: Bonus, target: Army) -> List<Blow> {
   claim result.size == target.force.health()
 
   hitting_faces = die - faces_up_to(die, kind.hit_on - hit_bonus - 1)
   target.force.units.flat_map(front => {
     blocking_faces = faces_up_to(die, front.armor + target.ground.armor - kind.pierce)
-    chance = ratio(hitting_faces * (die - blocking_faces), die * die)
-    List<Mass>.filled(front.count * front.health, chance)
+    wounding = ratio(hitting_faces * (die - blocking_faces), die * die)
+    List.filled_by(front.count * front.health, wounds => {
+      health_left = front.health - wounds % front.health
+      Blow { wounding, damage: min(kind.damage, health_left) }
+    })
   })
 }
 
 // Adds a volley for each of this kind's units, which is the one before it and then that unit's
 // dice.
-fn add_units(edit by_survivors: List<Volley>, kind: Kind, wounding: [Mass]) {
+fn add_units(edit by_survivors: List<Volley>, kind: Kind, blows: [Blow]) {
   proved require by_survivors.size >= 1
-  proved require every volley in by_survivors { volley.exactly.size <= wounding.size + 1 }
+  proved require every volley in by_survivors { volley.exactly.size <= blows.size + 1 }
 
   claim never panics
   claim by_survivors.size == (old by_survivors).size + kind.count
-  claim every volley in by_survivors { volley.exactly.size <= wounding.size + 1 }
+  claim every volley in by_survivors { volley.exactly.size <= blows.size + 1 }
 
   var volley = copy by_survivors[by_survivors.size - 1]
   for _ in 0..kind.count {
-    for _ in 0..kind.dice { volley.add_die(wounding) }
+    for _ in 0..kind.dice { volley.add_die(blows) }
     by_survivors.push(volley)
   }
 }
@@ -89,9 +99,9 @@ pub fn Volleys.new(die: Faces, shooter: Army, target: Army) -> Volleys {
       by_survivors.size == 1 + shooter.force.units[rank..].sum(behind => behind.count)
     }
 
-    wounding = wounding_chances(die, kind, shooter.ground.hit, target)
+    blows = blows_of(die, kind, shooter.ground.hit, target)
     for target_wounds, edit by_survivors in by_target_wounds {
-      add_units(edit by_survivors, kind, wounding[target_wounds..])
+      add_units(edit by_survivors, kind, blows[target_wounds..])
     }
   }
 

@@ -55,3 +55,14 @@ test "terrain changes hit rolls and armor, and can make a wound certain or impos
   expect first_volley(army([orc]), army([troll], Ground { armor: 2 })) == [12, 4]
   expect first_volley(army([orc]), army([troll], Ground { armor: 4 })) == [16]
 }
+
+test "a heavy blow wastes what the unit in front didn't have left" {
+  giant = Kind { ..orc, dice: 2, damage: 3 }
+  expect first_volley(army([giant]), army([Kind { ..troll, count: 2 }])) == [4, 0, 0, 8, 0, 4]
+  expect first_volley(army([giant]), army([Kind { ..orc, count: 7 }])) == [4, 8, 4]
+}
+
+test "one armor roll blocks all of a heavy blow or none of it" {
+  giant = Kind { ..orc, damage: 3 }
+  expect first_volley(army([giant]), army([Kind { ..troll, armor: 2 }])) == [12, 0, 0, 4]
+}
