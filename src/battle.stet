@@ -27,6 +27,7 @@ pub data Kind is Json {
   armor: Rating = 0,   // The highest roll that blocks a hit.
   pierce: Rating = 0,  // How much of the target's armor this unit ignores.
   damage: Damage = 1,  // The health that a hit takes from the unit in front.
+  reroll: Rating = 0,  // The highest miss that's rolled once more.
 }
 
 // Once a force has lost `at_losses` percent of its units, it rolls a die after every round, and

@@ -2,7 +2,7 @@
 // die's faces once and not at every roll, and works out an open-ended battle's odds exactly, with
 // no rounds and no work limit. It calls none of the real code.
 import ./battle { Army, Battle, Side }
-import ./model { Line, Verdict, flees, muster }
+import ./model { Line, Verdict, final_rolls, flees, muster }
 
 // One army. Its `stage` is how far along `lines` it has got.
 data Camp {
@@ -25,11 +25,17 @@ fn Camp.new(die: Int, army: Army, enemy: Army) -> Camp {
     F64(faces.count(roll => not left.is_empty() and flees(army, left, roll))) / F64(die)
   })
 
-  wounding = army.force.units.map(kind => enemy.force.units.map(target => {
-    hits = faces.count(roll => roll + army.ground.hit >= kind.hit_on)
-    unblocked = faces.count(roll => roll > target.armor + enemy.ground.armor - kind.pierce)
-    F64(hits) / F64(die) * F64(unblocked) / F64(die)
-  }))
+  wounding = army.force.units.map(kind => {
+    var hits = 0.0
+    for roll, chance in final_rolls(die, army, kind) {
+      if roll + army.ground.hit >= kind.hit_on { hits += chance }
+    }
+
+    enemy.force.units.map(target => {
+      unblocked = faces.count(roll => roll > target.armor + enemy.ground.armor - kind.pierce)
+      hits * F64(unblocked) / F64(die)
+    })
+  })
 
   Camp { army, lines, fleeing, wounding }
 }

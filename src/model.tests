@@ -1,6 +1,6 @@
 // A slow, plain version of the rules, to check the real one against. It tracks each unit's health,
 // tries every face of every die, and uses floats. It calls none of the real code.
-import ./battle { Army, Battle, Side }
+import ./battle { Army, Battle, Kind, Side }
 import ./tally { Outcome }
 
 // The living units of one side, from front to back.
@@ -39,16 +39,31 @@ pub fn muster(army: Army) -> Line {
   line
 }
 
+// The chance that one of this kind's dice ends up showing each number.
+pub fn final_rolls(die: Int, army: Army, kind: Kind) -> Map<Int, F64> {
+  var rolls = Map<Int, F64>()
+  for first in 1..=die {
+    if first + army.ground.hit < kind.hit_on and first <= kind.reroll {
+      for second in 1..=die { rolls.get_or_insert(second, 0.0) += 1.0 / F64(die * die) }
+    } else {
+      rolls.get_or_insert(first, 0.0) += 1.0 / F64(die)
+    }
+  }
+
+  rolls
+}
+
 // What may be left of `targets` after all of the shooters' dice.
 fn shoot(die: Int, army: Army, shooters: Line, enemy: Army, targets: Line) -> Map<Line, F64> {
   var lines = Map<Line, F64>()
   lines[targets] = 1.0
   for shooter in reverse shooters {
     kind = army.force.units[shooter.kind]
+    hit_rolls = final_rolls(die, army, kind)
     for _ in 0..kind.dice {
       var after = Map<Line, F64>()
       for line, chance in lines {
-        for hit_roll in 1..=die {
+        for hit_roll, roll_chance in hit_rolls {
           for armor_roll in 1..=die {
             var left = copy line
             if left.size > 0 and hit_roll + army.ground.hit >= kind.hit_on {
@@ -57,7 +72,7 @@ fn shoot(die: Int, army: Army, shooters: Line, enemy: Army, targets: Line) -> Ma
               if left[0].health <= 0 { _ = left.remove(0) }
             }
 
-            after.get_or_insert(left, 0.0) += chance / F64(die * die)
+            after.get_or_insert(left, 0.0) += chance * roll_chance / F64(die)
           }
         }
       }

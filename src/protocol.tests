@@ -116,7 +116,8 @@ test "a damaged question gets JSON or nothing" (at: u8, byte: u8) {
 fn kind_text(kind: Kind) -> Text {
   """
     \{"name":"{kind.name}","count":{kind.count},"hit_on":{kind.hit_on},"dice":{kind.dice},
-    "health":{kind.health},"armor":{kind.armor},"pierce":{kind.pierce},"damage":{kind.damage}}
+    "health":{kind.health},"armor":{kind.armor},"pierce":{kind.pierce},"damage":{kind.damage},
+    "reroll":{kind.reroll}}
     """
 }
 
@@ -258,6 +259,7 @@ test "each number is accepted at both ends of its range, and refused beyond them
     (in_kind, in_kind + `,"armor":N`, 0, 100),
     (in_kind, in_kind + `,"pierce":N`, 0, 100),
     (in_kind, in_kind + `,"damage":N`, 1, 100),
+    (in_kind, in_kind + `,"reroll":N`, 0, 100),
     (`"units"`, `"flee":{"at_losses":N},"units"`, 0, 100),
     (`"units"`, `"flee":{"at_losses":0,"morale":N},"units"`, 0, 100),
     (`"id":7`, `"terrain":{"attacker":{"hit":N,"armor":N,"morale":N}}`, -100, 100),
@@ -375,7 +377,7 @@ fn expect_chances(answered: Answer, expected: [(Outcome, Points)]) {
   for outcome in Outcome.all {
     chance = chance_of(answered.chances, outcome)
     if expected.first_where(listed => listed.0 == outcome) is some((_, points)) {
-      expect (chance.units - points.units).abs() <= 3
+      expect is_near(chance, points)
     } else {
       expect chance == 0
     }
@@ -403,7 +405,28 @@ test "the order of a force decides how much damage is wasted" {
   expect wasteful.losses.defender.by_kind == [1, 0]
 }
 
-test "damage that's out of range is told where" {
-  expect complaint(`"count":1`, `"count":1,"damage":` + each("0", "101"))
-    == `"attacker.units[0].damage": must be 1 to 100`
+// The chance that an attacker with this weapon wins, where all the rest is a stalemate.
+fn victory_over(target: Text, weapon: Str, more: Str) -> Points {
+  chances = answer_to(force_of([unit(weapon)]), force_of([target]), more).chances
+  expect chances.attacker_victory + chances.stalemate == 100
+  chances.attacker_victory
+}
+
+fn is_near(chance: Points, expected: Points) -> Bool { (chance.units - expected.units).abs() <= 3 }
+
+fn with_hit_bonus(bonus: Int) -> Text { ",\"terrain\":\{\"attacker\":\{\"hit\":{bonus}}}" }
+
+test "low misses are rolled once more" {
+  expect is_near(victory_over(dummy, `"reroll":1`, one_round), 58.333333)
+  expect victory_over(dummy, `"reroll":6`, one_round) == 75
+  expect is_near(victory_over(dummy, `"reroll":6`, one_round + with_hit_bonus(-1)), 55.555556)
+}
+
+test "a bad weapon is told what's wrong, and where" {
+  (member, problem) = each(
+    (`"damage":0`, `damage": must be 1 to 100`),
+    (`"damage":101`, `damage": must be 1 to 100`),
+    (`"reroll":-1`, `reroll": must be 0 to 100`),
+  )
+  expect complaint(`"count":1`, `"count":1,` + member) == `"attacker.units[0].` + problem
 }

@@ -39,13 +39,15 @@ pub fn small_battle(seed: u32) -> Battle {
 // Leaves a third of battles with plain weapons. In the rest, each kind may get any of the others.
 fn armed(take battle: Battle, edit rng: random.Rng) -> Battle {
   if rng.below(3) == 0 { return battle }
-  for edit kind in battle.attacker.force.units { arm(edit kind, edit rng) }
-  for edit kind in battle.defender.force.units { arm(edit kind, edit rng) }
+  die = battle.rules.die
+  for edit kind in battle.attacker.force.units { arm(edit kind, edit rng, die) }
+  for edit kind in battle.defender.force.units { arm(edit kind, edit rng, die) }
   battle
 }
 
-fn arm(edit kind: Kind, edit rng: random.Rng) {
+fn arm(edit kind: Kind, edit rng: random.Rng, die: Int) {
   if rng.chance(0.5) { kind.damage = some_damage(edit rng) }
+  if rng.chance(0.5) { kind.reroll = rng.between(0, min(die + 1, 100)) }
 }
 
 fn some_damage(edit rng: random.Rng) -> Int {

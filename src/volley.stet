@@ -38,10 +38,15 @@ fn Volley.wound(edit self, dealt: Int, damage: Damage, mass: Mass) {
 fn blows_of(die: Faces, kind: Kind, hit_bonus: Bonus, target: Army) -> List<Blow> {
   claim result.size == target.force.health()
 
-  hitting_faces = die - faces_up_to(die, kind.hit_on - hit_bonus - 1)
+  missing_faces = faces_up_to(die, kind.hit_on - hit_bonus - 1)
+
+  // Out of `die * die` ways, a face that hits comes up in `die` as the first roll, and in one more
+  // for each miss that's rerolled.
+  ways_per_face = die + min(missing_faces, kind.reroll)
+  hits = (die - missing_faces) * ways_per_face
   target.force.units.flat_map(front => {
     blocking_faces = faces_up_to(die, front.armor + target.ground.armor - kind.pierce)
-    wounding = ratio(hitting_faces * (die - blocking_faces), die * die)
+    wounding = ratio(hits * (die - blocking_faces), die * die * die)
     List.filled_by(front.count * front.health, wounds => {
       health_left = front.health - wounds % front.health
       Blow { wounding, damage: min(kind.damage, health_left) }

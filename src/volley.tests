@@ -66,3 +66,15 @@ test "one armor roll blocks all of a heavy blow or none of it" {
   giant = Kind { ..orc, damage: 3 }
   expect first_volley(army([giant]), army([Kind { ..troll, armor: 2 }])) == [12, 0, 0, 4]
 }
+
+test "a miss is rerolled once, by the number that it shows and not by what the terrain makes it" {
+  expect first_volley(army([Kind { ..orc, reroll: 1 }]), army([troll])) == [6, 10]
+  expect first_volley(army([Kind { ..orc, reroll: each(2, 3, 100) }]), army([troll])) == [4, 12]
+  hindered = army([Kind { ..orc, reroll: 1 }], Ground { hit: -1 })
+  expect first_volley(hindered, army([troll])) == [11, 5]
+}
+
+test "a hit that's blocked isn't rerolled" {
+  armored = army([Kind { ..troll, armor: 2 }])
+  expect first_volley(army([Kind { ..orc, reroll: 100 }]), armored) == [10, 6]
+}
