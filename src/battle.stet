@@ -9,6 +9,7 @@ pub type Name = Text where 1 <= it.size <= 64
 pub type Count = Int where 0 <= it <= max_force_health
 pub type Health = Int where 1 <= it <= max_force_health
 pub type Damage = Int where 1 <= it <= 100
+pub type Distance = Int where 0 <= it <= 3
 pub type Dice = Int where 0 <= it <= 10
 pub type Faces = Int where 2 <= it <= 100
 pub type Roll = Int where 1 <= it <= 100
@@ -16,6 +17,9 @@ pub type Rating = Int where 0 <= it <= 100
 pub type LossPercent = Int where 0 <= it <= 100
 pub type Rounds = Int where it >= 1
 pub type Bonus = Int where -100 <= it <= 100
+
+// A die that hits, and shows `on` or more, can't be blocked. By default it deals the kind's damage.
+pub data Critical is Json { on: Roll, damage: Damage? = none }
 
 // One kind of unit, and how many of them a force has.
 pub data Kind is Json {
@@ -28,6 +32,12 @@ pub data Kind is Json {
   pierce: Rating = 0,  // How much of the target's armor this unit ignores.
   damage: Damage = 1,  // The health that a hit takes from the unit in front.
   reroll: Rating = 0,  // The highest miss that's rolled once more.
+  critical: Critical? = none,
+  range: Distance = 0,  // The farthest that it can roll from, while the armies close.
+}
+
+pub fn Kind.dice_at(self, distance: Distance) -> Dice {
+  if @range >= distance { @dice } else { 0 }
 }
 
 // Once a force has lost `at_losses` percent of its units, it rolls a die after every round, and
@@ -50,6 +60,10 @@ pub fn Force.health(self) -> Int {
   claim 0 <= result <= max_force_health
 
   @units.sum(kind => kind.count * kind.health)
+}
+
+fn Force.longest_range(self) -> Distance {
+  @units.filter(kind => kind.count > 0).map(kind => kind.range).max() else 0
 }
 
 // The wounds that it takes to kill all that stand in front of this kind.
@@ -119,12 +133,40 @@ pub fn Army.holding_faces(self, die: Faces, survivors: Count) -> Int {
   faces_up_to(die, @force.flee.morale + @ground.morale)
 }
 
-// The order means nothing, but lets a battle and its mirror image agree on which army comes first.
-Kind is Ordered
+// All that a kind says, in a form that can be sorted. An optional can't be, so 0 stands for none.
+data KindKey { name: Name, numbers: [Int; 11] }
+
+fn Kind.key(self) -> KindKey {
+  (critical_on, critical_damage) = (@critical?.on else 0, @critical?.damage else 0)
+  KindKey {
+    name: @name,
+    numbers: [
+      @count,
+      @hit_on,
+      @dice,
+      @health,
+      @armor,
+      @pierce,
+      @damage,
+      @reroll,
+      critical_on,
+      critical_damage,
+      @range,
+    ],
+  }
+}
+
+KindKey is Ordered
 Flee is Ordered
-Force is Ordered
 Ground is Ordered
-pub Army is Ordered
+
+// The order means nothing, but lets a battle and its mirror image agree on which army comes first.
+// Changing it would move the last digits of some answers.
+pub fn Army.is_before(self, other: Army) -> Bool { @key() < other.key() }
+
+fn Army.key(self) -> (List<KindKey>, Flee, Ground) {
+  (@force.units.map(kind => kind.key()), @force.flee, @ground)
+}
 
 pub type Side = attacker | defender
 
@@ -139,6 +181,11 @@ pub data Rules is Json {
 }
 
 pub data Battle { attacker: Army, defender: Army, rules: Rules = Rules {} }
+
+// How far apart the armies start. There's an approach round at each distance from this down to 1.
+pub fn Battle.opening_distance(self) -> Distance {
+  max(@attacker.force.longest_range(), @defender.force.longest_range())
+}
 
 // The same battle, with the two armies' roles exchanged. Each keeps its ground, and its first
 // strike.

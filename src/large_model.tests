@@ -2,14 +2,17 @@
 // die's faces once and not at every roll, and works out an open-ended battle's odds exactly, with
 // no rounds and no work limit. It calls none of the real code.
 import ./battle { Army, Battle, Side }
-import ./model { Line, Verdict, final_rolls, flees, muster }
+import ./model { Line, Verdict, approach, final_rolls, flees, muster }
+
+// The chance of a hit that's critical, and of one that's neither critical nor blocked.
+data Harm { critical: F64, ordinary: F64 }
 
 // One army. Its `stage` is how far along `lines` it has got.
 data Camp {
   army: Army,
-  lines: List<Line>,          // All that it can be reduced to, one wound after another.
-  fleeing: List<F64>,         // The chance that it flees, at each stage.
-  wounding: List<List<F64>>,  // The chance that a die wounds, by its own kind and its target's.
+  lines: List<Line>,        // All that it can be reduced to, one wound after another.
+  fleeing: List<F64>,       // The chance that it flees, at each stage.
+  harms: List<List<Harm>>,  // What a die does, by its own kind and its target's.
 }
 
 fn Camp.new(die: Int, army: Army, enemy: Army) -> Camp {
@@ -25,19 +28,24 @@ fn Camp.new(die: Int, army: Army, enemy: Army) -> Camp {
     F64(faces.count(roll => not left.is_empty() and flees(army, left, roll))) / F64(die)
   })
 
-  wounding = army.force.units.map(kind => {
-    var hits = 0.0
+  harms = army.force.units.map(kind => {
+    var hits = 0.0, critical = 0.0
     for roll, chance in final_rolls(die, army, kind) {
-      if roll + army.ground.hit >= kind.hit_on { hits += chance }
+      if roll + army.ground.hit < kind.hit_on { continue }
+      if kind.critical is some(rule) and roll >= rule.on {
+        critical += chance
+      } else {
+        hits += chance
+      }
     }
 
     enemy.force.units.map(target => {
       unblocked = faces.count(roll => roll > target.armor + enemy.ground.armor - kind.pierce)
-      hits * F64(unblocked) / F64(die)
+      Harm { critical, ordinary: hits * F64(unblocked) / F64(die) }
     })
   })
 
-  Camp { army, lines, fleeing, wounding }
+  Camp { army, lines, fleeing, harms }
 }
 
 // The stage after a hit on its front unit, which can lose no more health than it has.
@@ -47,20 +55,22 @@ fn Camp.after_hit(self, stage: Int, damage: Int) -> Int {
 
 // The stages that the enemy may be left at, after all of this camp's dice. The first is always the
 // one that it began at.
-fn Camp.shoot(self, stage: Int, enemy: Camp, enemy_stage: Int) -> List<(Int, F64)> {
+fn Camp.shoot(self, distance: Int, stage: Int, enemy: Camp, enemy_stage: Int) -> List<(Int, F64)> {
   var reached = List.filled(enemy.lines.size, 0.0)
   reached[enemy_stage] = 1.0
   for shooter in reverse @lines[stage] {
     kind = @army.force.units[shooter.kind]
+    if kind.range < distance { continue }
     for _ in 0..kind.dice {
       var after = List.filled(reached.size, 0.0)
       for at in enemy_stage..reached.size {
         chance = reached[at]
         if chance == 0.0 { continue }
         if enemy.lines[at].first() is some(target) {
-          wounds = @wounding[shooter.kind][target.kind]
-          after[at] += chance * (1.0 - wounds)
-          after[enemy.after_hit(at, kind.damage)] += chance * wounds
+          Harm { critical, ordinary } = @harms[shooter.kind][target.kind]
+          after[at] += chance * (1.0 - critical - ordinary)
+          after[enemy.after_hit(at, kind.damage)] += chance * ordinary
+          after[enemy.after_hit(at, kind.critical?.damage else kind.damage)] += chance * critical
         } else {
           after[at] += chance
         }
@@ -85,18 +95,18 @@ fn War.empty_grid(self) -> Grid {
 }
 
 // The stages that one round's dice may lead to.
-fn War.clash(self, a: Int, d: Int) -> List<(Int, Int, F64)> {
+fn War.clash(self, distance: Int, a: Int, d: Int) -> List<(Int, Int, F64)> {
   match @first_strike {
     none => {
-      replies = @defender.shoot(d, @attacker, a)
-      @attacker.shoot(a, @defender, d)
+      replies = @defender.shoot(distance, d, @attacker, a)
+      @attacker.shoot(distance, a, @defender, d)
         .flat_map(((d2, p)) => { replies.map(((a2, q)) => (a2, d2, p * q)) })
     }
-    some(:attacker) => @attacker.shoot(a, @defender, d).flat_map(((d2, p)) => {
-      @defender.shoot(d2, @attacker, a).map(((a2, q)) => (a2, d2, p * q))
+    some(:attacker) => @attacker.shoot(distance, a, @defender, d).flat_map(((d2, p)) => {
+      @defender.shoot(distance, d2, @attacker, a).map(((a2, q)) => (a2, d2, p * q))
     })
-    some(:defender) => @defender.shoot(d, @attacker, a).flat_map(((a2, p)) => {
-      @attacker.shoot(a2, @defender, d).map(((d2, q)) => (a2, d2, p * q))
+    some(:defender) => @defender.shoot(distance, d, @attacker, a).flat_map(((a2, p)) => {
+      @attacker.shoot(distance, a2, @defender, d).map(((d2, q)) => (a2, d2, p * q))
     })
   }
 }
@@ -129,12 +139,12 @@ fn War.record_stalemate(edit self, a: Int, d: Int, chance: F64) {
 }
 
 // Plays a round from all that's `going`, and returns what's still going after it.
-fn War.play_round(edit self, going: Grid) -> Grid {
+fn War.play_round(edit self, distance: Int, going: Grid) -> Grid {
   var next = @empty_grid()
   for a, row in going {
     for d, chance in row {
       if chance == 0.0 { continue }
-      for (a2, d2, p) in @clash(a, d) { next[a2][d2] += chance * p }
+      for (a2, d2, p) in @clash(distance, a, d) { next[a2][d2] += chance * p }
     }
   }
 
@@ -149,14 +159,14 @@ fn War.play_round(edit self, going: Grid) -> Grid {
 }
 
 // Wounds never heal, so each pair of stages is finished with before any that it leads to. The
-// rounds in which nothing happens are a geometric series.
-fn War.play_out(edit self) {
+// rounds in which nothing happens are a geometric series. `starting` is what begins round 1.
+fn War.play_out(edit self, starting: Grid) {
   var arriving = @empty_grid()
   for a in 0..@attacker.lines.size {
     for d in 0..@defender.lines.size {
-      going = if (a, d) == (0, 0) { 1.0 } else { arriving[a][d] * @goes_on(a, d) }
+      going = starting[a][d] + arriving[a][d] * @goes_on(a, d)
       if going > 0.0 {
-        results = @clash(a, d)
+        results = @clash(0, a, d)
         (_, _, unhurt) = results[0]
         if results.size == 1 and @goes_on(a, d) == 1.0 {
           @record_stalemate(a, d, going)
@@ -171,25 +181,41 @@ fn War.play_out(edit self) {
   }
 }
 
-pub fn play(battle: Battle) -> Verdict {
+fn War.new(battle: Battle) -> War {
   Battle { attacker, defender, rules } = battle
-  var war = War {
+  War {
     attacker: Camp(rules.die, attacker, defender),
     defender: Camp(rules.die, defender, attacker),
     first_strike: rules.first_strike,
     verdict: Verdict(battle),
   }
+}
 
-  if rules.max_rounds is some(rounds) {
-    var going = war.empty_grid()
-    going[0][0] = 1.0
-    for _ in 0..rounds { going = war.play_round(going) }
-    for a, row in going {
-      for d, chance in row { war.record_stalemate(a, d, chance) }
-    }
-  } else {
-    war.play_out()
+// Plays a round at each of these distances, from the start, and returns what's still going.
+fn War.play_rounds(edit self, distances: [Int]) -> Grid {
+  var going = @empty_grid()
+  going[0][0] = 1.0
+  for distance in distances { going = @play_round(distance, going) }
+  going
+}
+
+// Whatever is still on after a round at each of these distances is a stalemate.
+pub fn play_only(battle: Battle, distances: [Int]) -> Verdict {
+  var war = War(battle)
+  for a, row in war.play_rounds(distances) {
+    for d, chance in row { war.record_stalemate(a, d, chance) }
   }
 
+  war.verdict
+}
+
+pub fn play(battle: Battle) -> Verdict {
+  if battle.rules.max_rounds is some(rounds) {
+    return play_only(battle, approach(battle) + List.filled(rounds, 0))
+  }
+
+  var war = War(battle)
+  starting = war.play_rounds(approach(battle))
+  war.play_out(starting)
   war.verdict
 }

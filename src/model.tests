@@ -54,11 +54,19 @@ pub fn final_rolls(die: Int, army: Army, kind: Kind) -> Map<Int, F64> {
 }
 
 // What may be left of `targets` after all of the shooters' dice.
-fn shoot(die: Int, army: Army, shooters: Line, enemy: Army, targets: Line) -> Map<Line, F64> {
+fn shoot(
+  die: Int,
+  distance: Int,
+  army: Army,
+  shooters: Line,
+  enemy: Army,
+  targets: Line,
+) -> Map<Line, F64> {
   var lines = Map<Line, F64>()
   lines[targets] = 1.0
   for shooter in reverse shooters {
     kind = army.force.units[shooter.kind]
+    if kind.range < distance { continue }
     hit_rolls = final_rolls(die, army, kind)
     for _ in 0..kind.dice {
       var after = Map<Line, F64>()
@@ -68,7 +76,12 @@ fn shoot(die: Int, army: Army, shooters: Line, enemy: Army, targets: Line) -> Ma
             var left = copy line
             if left.size > 0 and hit_roll + army.ground.hit >= kind.hit_on {
               armor = enemy.force.units[left[0].kind].armor + enemy.ground.armor - kind.pierce
-              if armor_roll > armor { left[0].health -= kind.damage }
+              if kind.critical is some(critical) and hit_roll >= critical.on {
+                left[0].health -= critical.damage else kind.damage
+              } else if armor_roll > armor {
+                left[0].health -= kind.damage
+              }
+
               if left[0].health <= 0 { _ = left.remove(0) }
             }
 
@@ -85,17 +98,24 @@ fn shoot(die: Int, army: Army, shooters: Line, enemy: Army, targets: Line) -> Ma
 }
 
 // What may be left of the attackers and the defenders after one round's dice.
-fn clash(battle: Battle, attackers: Line, defenders: Line) -> List<(Line, Line, F64)> {
+fn clash(
+  battle: Battle,
+  distance: Int,
+  attackers: Line,
+  defenders: Line,
+) -> List<(Line, Line, F64)> {
   Battle { attacker, defender, rules } = battle
   var results = List<(Line, Line, F64)>()
   if rules.first_strike == Side.defender {
-    for a, p in shoot(rules.die, defender, defenders, attacker, attackers) {
-      for d, q in shoot(rules.die, attacker, a, defender, defenders) { results.push((a, d, p * q)) }
+    for a, p in shoot(rules.die, distance, defender, defenders, attacker, attackers) {
+      for d, q in shoot(rules.die, distance, attacker, a, defender, defenders) {
+        results.push((a, d, p * q))
+      }
     }
   } else {
-    for d, p in shoot(rules.die, attacker, attackers, defender, defenders) {
+    for d, p in shoot(rules.die, distance, attacker, attackers, defender, defenders) {
       shooters = if rules.first_strike is none { defenders } else { d }
-      for a, q in shoot(rules.die, defender, shooters, attacker, attackers) {
+      for a, q in shoot(rules.die, distance, defender, shooters, attacker, attackers) {
         results.push((a, d, p * q))
       }
     }
@@ -128,16 +148,34 @@ pub fn Verdict.record(edit self, outcome: Outcome, a: Line, d: Line, chance: F64
   @defender_dead.record(d, chance)
 }
 
-// Whatever is still on after `rounds` is a stalemate.
+// The distance of each round before round 1.
+pub fn approach(battle: Battle) -> List<Int> {
+  var distances = List<Int>()
+  for distance in [3, 2, 1] {
+    if [battle.attacker, battle.defender].any(
+      army => muster(army).any(unit => army.force.units[unit.kind].range >= distance)
+    ) {
+      distances.push(distance)
+    }
+  }
+
+  distances
+}
+
+// Whatever is still on after the approach, and then `rounds`, is a stalemate.
 pub fn play(battle: Battle, rounds: Int) -> Verdict {
   die = battle.rules.die
   var verdict = Verdict(battle)
-  var clashes = Map<(Line, Line), List<(Line, Line, F64)>>(), going = Map<(Line, Line), F64>()
+  var clashes = Map<(Int, Line, Line), List<(Line, Line, F64)>>(), going = Map<(Line, Line), F64>()
   going[(muster(battle.attacker), muster(battle.defender))] = 1.0
-  for _ in 0..rounds {
+  for distance in approach(battle) + List.filled(rounds, 0) {
     var after_dice = Map<(Line, Line), F64>()
-    for lines, chance in going {
-      for (a, d, p) in clashes.get_or_insert_by(lines, () => clash(battle, lines.0, lines.1)) {
+    for (attackers, defenders), chance in going {
+      start = (distance, attackers, defenders)
+      for (a, d, p) in clashes.get_or_insert_by(
+        start,
+        () => clash(battle, distance, attackers, defenders),
+      ) {
         after_dice.get_or_insert((a, d), 0.0) += chance * p
       }
     }

@@ -45,7 +45,7 @@ pub fn Odds.of(battle: Battle, work_limit: Size) -> Odds {
 }
 
 fn attacker_leads(battle: Battle) -> Bool {
-  side = battle.rules.first_strike else return battle.attacker < battle.defender
+  side = battle.rules.first_strike else return battle.attacker.is_before(battle.defender)
   side == :attacker
 }
 

@@ -129,8 +129,9 @@ test "what's unresolved covers all that the other chances are short of the model
 
 test "a battle that's cut short has the losses of the rounds that were played" (seed: u32) {
   set_time_limit(120s)
-  hurried = Odds.of(large_battle(seed, (30, 30), max_rounds: none), work_limit: 1)
-  verdict = large_model.play(large_battle(seed, (30, 30), max_rounds: 1))
+  battle = large_battle(seed, (30, 30), max_rounds: none)
+  hurried = Odds.of(battle, work_limit: 1)
+  verdict = large_model.play_only(battle, [model.approach(battle).first() else 0])
   expect_close(hurried.attacker_losses, verdict.attacker_dead)
   expect_close(hurried.defender_losses, verdict.defender_dead)
 }

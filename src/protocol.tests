@@ -114,10 +114,16 @@ test "a damaged question gets JSON or nothing" (at: u8, byte: u8) {
 
 // These spell out README.md's names, and don't rely on the types that read them.
 fn kind_text(kind: Kind) -> Text {
+  var critical = ""
+  if kind.critical is some(rule) {
+    damage = rule.damage.map(amount => ",\"damage\":{amount}") else ""
+    critical = ",\"critical\":\{\"on\":{rule.on}{damage}}"
+  }
+
   """
     \{"name":"{kind.name}","count":{kind.count},"hit_on":{kind.hit_on},"dice":{kind.dice},
     "health":{kind.health},"armor":{kind.armor},"pierce":{kind.pierce},"damage":{kind.damage},
-    "reroll":{kind.reroll}}
+    "reroll":{kind.reroll},"range":{kind.range}{critical}}
     """
 }
 
@@ -260,6 +266,9 @@ test "each number is accepted at both ends of its range, and refused beyond them
     (in_kind, in_kind + `,"pierce":N`, 0, 100),
     (in_kind, in_kind + `,"damage":N`, 1, 100),
     (in_kind, in_kind + `,"reroll":N`, 0, 100),
+    (in_kind, in_kind + `,"range":N`, 0, 3),
+    (in_kind, in_kind + `,"critical":{"on":N}`, 1, 100),
+    (in_kind, in_kind + `,"critical":{"on":6,"damage":N}`, 1, 100),
     (`"units"`, `"flee":{"at_losses":N},"units"`, 0, 100),
     (`"units"`, `"flee":{"at_losses":0,"morale":N},"units"`, 0, 100),
     (`"id":7`, `"terrain":{"attacker":{"hit":N,"armor":N,"morale":N}}`, -100, 100),
@@ -422,11 +431,105 @@ test "low misses are rolled once more" {
   expect is_near(victory_over(dummy, `"reroll":6`, one_round + with_hit_bonus(-1)), 55.555556)
 }
 
+const keen_blade = `"critical":{"on":6,"damage":2}`
+const knight_dummy = unit(`"dice":0,"health":2,"armor":6`)
+
+test "a critical hit goes by the number that a die shows, on its first roll or its second" {
+  more = one_round + with_hit_bonus(1)
+  expect is_near(victory_over(knight_dummy, keen_blade, more), 16.666667)
+  expect is_near(victory_over(knight_dummy, keen_blade + `,"reroll":6`, more), 22.222222)
+}
+
+test "a battle that only a critical hit could end is a stalemate only if that die would miss" {
+  expect victory_over(knight_dummy, keen_blade, "") == 100
+  expect victory_over(knight_dummy, keen_blade, with_hit_bonus(-3)) == 0
+}
+
+test "an archer gets a shot in before round 1, which doesn't count toward max_rounds" {
+  (archer, swordsman) = (force_of([unit(`"range":1`)]), force_of([unit()]))
+  expect_chances(answer_to(archer, swordsman), [
+    (:attacker_victory, 66.666667),
+    (:defender_victory, 16.666667),
+    (:both_destroyed, 16.666667),
+  ])
+  expect_chances(answer_to(archer, swordsman, one_round), [
+    (:attacker_victory, 62.5),
+    (:defender_victory, 12.5),
+    (:both_destroyed, 12.5),
+    (:stalemate, 12.5),
+  ])
+}
+
+test "no stalemate is called during the approach" {
+  answered = answer_to(force_of([unit(`"range":1`)]), force_of([unit(`"armor":6`)]))
+  expect_chances(answered, [(:defender_victory, 100)])
+}
+
+test "first strike applies during the approach" {
+  answered = answer_to(
+    force_of([unit(`"range":2`)]),
+    force_of([unit(`"range":1`)]),
+    `,"rules":{"first_strike":"defender"}`,
+  )
+  expect_chances(answered, [(:attacker_victory, 66.666667), (:defender_victory, 33.333333)])
+}
+
+test "a side may flee during the approach, and its losses count" {
+  timid = force_of([unit(`"count":4,"dice":0`)], `,"flee":{"at_losses":25,"morale":3}`)
+  answered = answer_to(force_of([unit(`"hit_on":1,"range":2`)]), timid, one_round)
+  expect_chances(answered, [(:defender_retreat, 87.5), (:stalemate, 12.5)])
+  expect answered.losses.defender.average == 1.75
+}
+
+test "a kind with no units doesn't lengthen the approach, and one with no dice does" {
+  timid = force_of([dummy], `,"flee":{"at_losses":0,"morale":3}`)
+  absent = answer_to(force_of([dummy, unit(`"count":0,"range":3`)]), timid, one_round)
+  expect_chances(absent, [(:defender_retreat, 50), (:stalemate, 50)])
+  unarmed = answer_to(force_of([unit(`"dice":0,"range":3`)]), timid, one_round)
+  expect_chances(unarmed, [(:defender_retreat, 93.75), (:stalemate, 6.25)])
+}
+
+fn storm_the_ogres(more: Str = "") -> Answer {
+  spearmen = unit(`"count":6,"armor":2,"reroll":1`, "spearman")
+  archers = unit(`"count":4,"range":2,` + keen_blade, "archer")
+  ogres = unit(`"count":4,"hit_on":3,"dice":2,"health":4,"armor":2,"damage":2`, "ogre")
+  ballista = unit(`"hit_on":5,"health":2,"damage":3,"pierce":2,"range":3`, "ballista")
+  answer_to(
+    force_of([spearmen, archers], `,"flee":{"at_losses":50,"morale":3}`),
+    force_of([ogres, ballista]),
+    `,"terrain":{"defender":{"armor":1}}` + more,
+  )
+}
+
+test "all of the weapons work together" {
+  answered = storm_the_ogres()
+  expect_chances(answered, [
+    (:attacker_victory, 8.903858),
+    (:defender_victory, 32.160697),
+    (:attacker_retreat, 58.850258),
+    (:both_destroyed, 0.085186),
+  ])
+  expect answered.losses.attacker.by_kind == [5.69, 1.84]
+  expect answered.losses.defender.by_kind == [2.11, 0.09]
+}
+
+test "reinforcements have their kind's weapon" {
+  found = storm_the_ogres(`,"reinforce":{"side":"attacker","unit":"archer","target":75}`)
+  expect found.reinforce == Reinforcement { status: :reached, added: 4, chance: 78.6512 }
+}
+
 test "a bad weapon is told what's wrong, and where" {
   (member, problem) = each(
     (`"damage":0`, `damage": must be 1 to 100`),
     (`"damage":101`, `damage": must be 1 to 100`),
     (`"reroll":-1`, `reroll": must be 0 to 100`),
+    (`"range":4`, `range": must be 0 to 3`),
+    (`"critical":{"damage":2}`, `critical.on": is needed`),
+    (`"critical":{"on":0}`, `critical.on": must be 1 to 100`),
+    (
+      `"critical":{"on":6,"pierce":1}`,
+      `critical.pierce": line 1: the name at column 73 isn't allowed here`,
+    ),
   )
   expect complaint(`"count":1`, `"count":1,` + member) == `"attacker.units[0].` + problem
 }

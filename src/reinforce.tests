@@ -49,6 +49,17 @@ test "a target is found even if more units would miss it again" {
   expect outcome(battle, request) == (:out_of_reach, 9)
 }
 
+test "each try has its own approach" {
+  // One lookout, who has no dice, gives the enemy three more chances to flee.
+  lookout = Kind { name: "lookout", count: 0, hit_on: 4, dice: 0, range: 3 }
+  peasant = Kind { ..orc, dice: 0 }
+  var battle = Battle { attacker: army([peasant, lookout]), defender: army([peasant]) }
+  battle.rules.max_rounds = 1
+  battle.defender.force.flee = Flee { at_losses: 0, morale: 3 }
+  found = search(battle, Request { side: :attacker, unit: "lookout", target: 51 }, plenty_of_work)
+  expect (found.status, found.added, found.chance) == (:reached, 1, 93.75)
+}
+
 test "a try that the work limit leaves in doubt ends the search as unresolved" {
   expect outcome(versus(orc, orc), orcs_for(30), work_limit: 1) == (:unresolved, 0)
 }

@@ -2,13 +2,13 @@
 //
 // Wounds always go to the unit in front, so the two sides' totals of wounds are the whole state of
 // a battle. A grid holds the probability of each such position.
-import ./battle { Army, Battle, Count, Faces, max_force_health }
+import ./battle { Army, Battle, Count, Distance, Faces, max_force_health }
 import ./mass { Mass, Splitter, certain, ratio, share }
 import ./tally { Outcome, Position, Tally }
 import ./volley { Volley, Volleys }
 import ./effort { all_cells, exchange_work, max_round_work, next_cell, round_work, work_before }
 
-// An army, with what can be worked out before the first round.
+// An army, with what can be worked out before its rounds at one distance.
 type Fighter {
   health: Int,
   survivors: List<Count>,  // For each number of wounds.
@@ -18,7 +18,7 @@ type Fighter {
   claim @survivors.size == @health + 1 and @holding.size == @health + 1
   claim every left in @survivors { 0 <= left <= @volleys.shooters() }
 
-fn Fighter.new(die: Faces, army: Army, enemy: Army) -> Fighter {
+fn Fighter.new(die: Faces, army: Army, enemy: Army, distance: Distance) -> Fighter {
   claim never panics
   claim result.health == army.force.health()
   claim result.volleys.target_health() == enemy.force.health()
@@ -26,7 +26,7 @@ fn Fighter.new(die: Faces, army: Army, enemy: Army) -> Fighter {
   health = army.force.health()
   survivors = List.filled_by(health + 1, wounds => army.force.survivors(wounds))
   holding = survivors.map(left => ratio(army.holding_faces(die, left), die))
-  Fighter { health, survivors, holding, volleys: Volleys(die, army, enemy) }
+  Fighter { health, survivors, holding, volleys: Volleys(die, army, enemy, distance) }
 }
 
 fn Fighter.volley(self, own_wounds: Int, enemy_wounds: Int) -> read Volley {
@@ -41,19 +41,26 @@ fn Fighter.is_stuck(self, own_wounds: Int, enemy_wounds: Int) -> Bool {
   @holding[own_wounds] == certain and @volley(own_wounds, enemy_wounds).is_harmless()
 }
 
-type Field { attacker: Fighter, defender: Fighter, attacker_strikes_first: Bool }
+// The distance is 0 once the approach is over.
+type Field {
+  attacker: Fighter,
+  defender: Fighter,
+  attacker_strikes_first: Bool,
+  distance: Distance,
+}
   claim 0 <= @attacker.health <= max_force_health and 0 <= @defender.health <= max_force_health
   claim @attacker.volleys.target_health() == @defender.health
   claim @defender.volleys.target_health() == @attacker.health
 
-fn Field.new(battle: Battle) -> Field {
+fn Field.new(battle: Battle, distance: Distance) -> Field {
   claim result.attacker.health == battle.attacker.force.health()
   claim result.defender.health == battle.defender.force.health()
 
   Field {
-    attacker: Fighter(battle.rules.die, battle.attacker, battle.defender),
-    defender: Fighter(battle.rules.die, battle.defender, battle.attacker),
+    attacker: Fighter(battle.rules.die, battle.attacker, battle.defender, distance),
+    defender: Fighter(battle.rules.die, battle.defender, battle.attacker, distance),
     attacker_strikes_first: battle.rules.first_strike == :attacker,
+    distance,
   }
 }
 
@@ -133,11 +140,13 @@ fn Field.destruction(self, at: Position) -> Outcome? {
   }
 }
 
-// Whether no later round could change anything.
+// Whether no later round could change anything. During the approach, more units may yet roll.
 fn Field.is_deadlocked(self, at: Position) -> Bool {
   proved require @has(at)
 
-  @attacker.is_stuck(at.attacker, at.defender) and @defender.is_stuck(at.defender, at.attacker)
+  @distance == 0
+    and @attacker.is_stuck(at.attacker, at.defender)
+    and @defender.is_stuck(at.defender, at.attacker)
 }
 
 // Tallies the part of `mass` in which either side flees, and returns the rest.
@@ -229,8 +238,8 @@ fn Field.abandon(self, grid: [Mass], edit tally: Tally) {
   for cell, mass in grid { tally.add(:unresolved, @position(cell), mass) }
 }
 
-// `work` counts steps and not time, so it's the same on every run. It leaves out what's done
-// before the first round, which the size of a force already bounds.
+// `work` counts steps and not time, so it's the same on every run. It leaves out working out the
+// volleys at each distance, which the size of a force already bounds.
 pub data Fought { tally: Tally, work: Int }
 
 // Plays whole rounds until the battle has surely ended, or its work has reached `work_limit`. If
@@ -244,7 +253,7 @@ pub fn fight(battle: Battle, work_limit: Size) -> Fought {
   claim result.tally.total() == certain
   claim result.tally.get(:unresolved) == 0 or result.work >= work_limit
 
-  field = Field(battle)
+  var field = Field(battle, battle.opening_distance())
   var tally = Tally(field.attacker.health, field.defender.health)
   var grid = field.empty_grid(), round = 0, work = 0
   grid[0] = certain
@@ -254,8 +263,10 @@ pub fn fight(battle: Battle, work_limit: Size) -> Fought {
     invariant tally.get(:unresolved) == 0 and field.fits(tally) and 0 <= round <= work
     decreases work_limit - work
 
-    round += 1
+    // The approach comes before round 1, so none of it is the last round.
+    if field.distance == 0 { round += 1 }
     work += field.play_round(edit grid, round == battle.rules.max_rounds, edit tally)
+    if field.distance > 0 { field = Field(battle, field.distance - 1) }
   }
 
   field.abandon(grid, edit tally)

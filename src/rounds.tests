@@ -100,3 +100,21 @@ test "nobody flees from an enemy that's been destroyed" {
   battle.attacker.force.flee = Flee { at_losses: 0 }
   expect_shares(battle, 1, [(:attacker_victory, 1)])
 }
+
+test "an approach round counts toward the work limit" {
+  expect_shares(
+    versus(Kind { ..orc, range: 3 }, orc),
+    2,
+    [(:attacker_victory, 1), (:unresolved, 1)],
+    work_limit: 1,
+  )
+}
+
+test "the approach goes on after the only archer has died" {
+  bow = Kind { ..orc, hit_on: 1, range: 3 }
+  var battle = versus(bow, bow, Rules { max_rounds: 1 })
+  battle.attacker.force.units.push(Kind { ..orc, dice: 0 })
+  battle.defender.force.units.push(Kind { ..orc, dice: 0 })
+  battle.defender.force.flee = Flee { at_losses: 0, morale: 3 }
+  expect_shares(battle, 16, [(:defender_retreat, 15), (:stalemate, 1)])
+}

@@ -1,6 +1,6 @@
 // Armies for the tests to fight with, and helpers that they share.
 import random
-import ./battle { Army, Battle, Flee, Force, Ground, Kind, Rounds, Rules, Side }
+import ./battle { Army, Battle, Critical, Flee, Force, Ground, Kind, Rounds, Rules, Side }
 import ./chances { Chances, Percent }
 import ./tally { Outcome }
 
@@ -48,6 +48,13 @@ fn armed(take battle: Battle, edit rng: random.Rng) -> Battle {
 fn arm(edit kind: Kind, edit rng: random.Rng, die: Int) {
   if rng.chance(0.5) { kind.damage = some_damage(edit rng) }
   if rng.chance(0.5) { kind.reroll = rng.between(0, min(die + 1, 100)) }
+  if rng.chance(0.3) { kind.range = rng.between(1, 3) }
+  if rng.chance(0.5) {
+    kind.critical = Critical {
+      on: rng.between(1, min(die + 1, 100)),
+      damage: if rng.chance(0.3) { none } else { some_damage(edit rng) },
+    }
+  }
 }
 
 fn some_damage(edit rng: random.Rng) -> Int {

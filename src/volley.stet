@@ -1,5 +1,5 @@
 // The wounds that one army's dice may deal to the other in a round.
-import ./battle { Army, Bonus, Damage, Faces, Kind, faces_up_to }
+import ./battle { Army, Bonus, Count, Damage, Dice, Distance, Faces, Kind, faces_up_to }
 import ./mass { Mass, certain, ratio, share }
 
 // `exactly[n]` is the chance of dealing n wounds. It stops at the most that can be dealt.
@@ -9,7 +9,12 @@ pub type Volley { pub readonly exactly: List<Mass> = [certain] }
 pub fn Volley.is_harmless(self) -> Bool { @exactly.size == 1 }
 
 // What one die may do to the unit that's in front.
-data Blow { wounding: Mass, damage: Damage }
+data Blow {
+  wounding: Mass,
+  critical: Mass,  // The part of `wounding` that's critical.
+  damage: Damage,
+  critical_damage: Damage,
+}
 
 // Adds a die, which strikes `blows[n]` once n wounds have been dealt. That can vary because a unit
 // that dies exposes the next one's armor, and a wounded one has less health to lose. The list ends
@@ -22,7 +27,10 @@ fn Volley.add_die(edit self, blows: [Blow]) {
 
   for dealt in reverse 0..min(@exactly.size, blows.size) {
     blow = blows[dealt]
-    @wound(dealt, blow.damage, share(@exactly[dealt], blow.wounding))
+    wounding = share(@exactly[dealt], blow.wounding)
+    critical = share(@exactly[dealt], blow.critical)
+    @wound(dealt, blow.damage, wounding - critical)
+    @wound(dealt, blow.critical_damage, critical)
   }
 }
 
@@ -39,39 +47,47 @@ fn blows_of(die: Faces, kind: Kind, hit_bonus: Bonus, target: Army) -> List<Blow
   claim result.size == target.force.health()
 
   missing_faces = faces_up_to(die, kind.hit_on - hit_bonus - 1)
+  critical_faces = die - max(missing_faces, faces_up_to(die, (kind.critical?.on else die + 1) - 1))
+  ordinary_faces = die - missing_faces - critical_faces
+  critical_damage = kind.critical?.damage else kind.damage
 
   // Out of `die * die` ways, a face that hits comes up in `die` as the first roll, and in one more
   // for each miss that's rerolled.
   ways_per_face = die + min(missing_faces, kind.reroll)
-  hits = (die - missing_faces) * ways_per_face
+  critical = ratio(critical_faces * ways_per_face, die * die)
   target.force.units.flat_map(front => {
     blocking_faces = faces_up_to(die, front.armor + target.ground.armor - kind.pierce)
-    wounding = ratio(hits * (die - blocking_faces), die * die * die)
+    wounding_pairs = critical_faces * die + ordinary_faces * (die - blocking_faces)
+    wounding = ratio(wounding_pairs * ways_per_face, die * die * die)
     List.filled_by(front.count * front.health, wounds => {
       health_left = front.health - wounds % front.health
-      Blow { wounding, damage: min(kind.damage, health_left) }
+      Blow {
+        wounding,
+        critical,
+        damage: min(kind.damage, health_left),
+        critical_damage: min(critical_damage, health_left),
+      }
     })
   })
 }
 
-// Adds a volley for each of this kind's units, which is the one before it and then that unit's
-// dice.
-fn add_units(edit by_survivors: List<Volley>, kind: Kind, blows: [Blow]) {
+// Adds a volley for each of these units, which is the one before it and then that unit's dice.
+fn add_units(edit by_survivors: List<Volley>, count: Count, dice: Dice, blows: [Blow]) {
   proved require by_survivors.size >= 1
   proved require every volley in by_survivors { volley.exactly.size <= blows.size + 1 }
 
   claim never panics
-  claim by_survivors.size == (old by_survivors).size + kind.count
+  claim by_survivors.size == (old by_survivors).size + count
   claim every volley in by_survivors { volley.exactly.size <= blows.size + 1 }
 
   var volley = copy by_survivors[by_survivors.size - 1]
-  for _ in 0..kind.count {
-    for _ in 0..kind.dice { volley.add_die(blows) }
+  for _ in 0..count {
+    for _ in 0..dice { volley.add_die(blows) }
     by_survivors.push(volley)
   }
 }
 
-// Every volley that one army can fire at another.
+// Every volley that one army can fire at another, from one distance.
 pub type Volleys { by_target_wounds: List<List<Volley>> }
   claim deals_no_excess(@by_target_wounds)
   claim every by_survivors in @by_target_wounds { by_survivors.size == @shooters() + 1 }
@@ -91,7 +107,7 @@ pub spec fn Volleys.shooters(self) -> Int { (@by_target_wounds.first()?.size els
 
 // The rear unit rolls first. It's also the last to die, so each volley is that of an army with one
 // unit fewer, and then that unit's dice.
-pub fn Volleys.new(die: Faces, shooter: Army, target: Army) -> Volleys {
+pub fn Volleys.new(die: Faces, shooter: Army, target: Army, distance: Distance = 0) -> Volleys {
   claim never panics
   claim result.target_health() == target.force.health()
   claim result.shooters() == shooter.force.size()
@@ -106,7 +122,7 @@ pub fn Volleys.new(die: Faces, shooter: Army, target: Army) -> Volleys {
 
     blows = blows_of(die, kind, shooter.ground.hit, target)
     for target_wounds, edit by_survivors in by_target_wounds {
-      add_units(edit by_survivors, kind, blows[target_wounds..])
+      add_units(edit by_survivors, kind.count, kind.dice_at(distance), blows[target_wounds..])
     }
   }
 

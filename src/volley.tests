@@ -1,4 +1,4 @@
-import ./battle { Ground }
+import ./battle { Critical, Ground }
 import ./samples { army }
 
 const orc = Kind { name: "orc", count: 1, hit_on: 3 }  // It hits half the time, on a die of four.
@@ -77,4 +77,25 @@ test "a miss is rerolled once, by the number that it shows and not by what the t
 test "a hit that's blocked isn't rerolled" {
   armored = army([Kind { ..troll, armor: 2 }])
   expect first_volley(army([Kind { ..orc, reroll: 100 }]), armored) == [10, 6]
+}
+
+test "a critical hit can't be blocked, and deals its own damage or else the kind's" {
+  armored = army([Kind { ..troll, armor: 2 }])
+  axe = Kind { ..orc, damage: 2, critical: Critical { on: 4 } }
+  expect first_volley(army([axe]), armored) == [10, 0, 6]
+  heavier = Kind { ..axe, critical: Critical { on: 4, damage: 3 } }
+  expect first_volley(army([heavier]), armored) == [10, 0, 2, 4]
+  lighter = Kind { ..axe, critical: Critical { on: 4, damage: 1 } }
+  expect first_volley(army([lighter]), armored) == [10, 4, 2]
+}
+
+test "a miss is never critical, nor is a number that the die doesn't have" {
+  statue = army([Kind { ..troll, armor: 4 }])
+  expect first_volley(army([Kind { ..orc, critical: Critical { on: 1 } }]), statue) == [8, 8]
+  expect first_volley(army([Kind { ..orc, critical: Critical { on: 5 } }]), statue) == [16]
+}
+
+test "a die that always wounds leaves no chance of a miss, however its criticals round" {
+  sure = Kind { ..orc, hit_on: 1, critical: Critical { on: 3, damage: 2 } }
+  expect Volleys(3, army([sure]), army([troll])).get(1, 0).exactly[0] == 0
 }
