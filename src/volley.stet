@@ -34,6 +34,23 @@ fn Volley.add_die(edit self, blows: [Blow]) {
   }
 }
 
+// The same, at twice the speed, for a die whose every blow deals one wound.
+fn Volley.add_plain_die(edit self, blows: [Blow]) {
+  proved require @exactly.size <= blows.size + 1
+
+  claim never panics
+  claim @exactly.size <= blows.size + 1
+
+  if @exactly.size <= blows.size { @exactly.push(0) }
+  for dealt in reverse 0..@exactly.size - 1 {
+    moved = share(@exactly[dealt], blows[dealt].wounding)
+    @exactly[dealt] -= moved
+    @exactly[dealt + 1] += moved
+  }
+
+  if @exactly.last() == 0 { _ = @exactly.pop() }
+}
+
 // Moves some of the chance of dealing `dealt` wounds to that of dealing `damage` more.
 fn Volley.wound(edit self, dealt: Int, damage: Damage, mass: Mass) {
   if mass == 0 { return }
@@ -80,9 +97,13 @@ fn add_units(edit by_survivors: List<Volley>, count: Count, dice: Dice, blows: [
   claim by_survivors.size == (old by_survivors).size + count
   claim every volley in by_survivors { volley.exactly.size <= blows.size + 1 }
 
+  is_plain = blows.all(blow => blow.damage == 1 and blow.critical_damage == 1)
   var volley = copy by_survivors[by_survivors.size - 1]
   for _ in 0..count {
-    for _ in 0..dice { volley.add_die(blows) }
+    for _ in 0..dice {
+      if is_plain { volley.add_plain_die(blows) } else { volley.add_die(blows) }
+    }
+
     by_survivors.push(volley)
   }
 }

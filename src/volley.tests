@@ -99,3 +99,22 @@ test "a die that always wounds leaves no chance of a miss, however its criticals
   sure = Kind { ..orc, hit_on: 1, critical: Critical { on: 3, damage: 2 } }
   expect Volleys(3, army([sure]), army([troll])).get(1, 0).exactly[0] == 0
 }
+
+test "the quick way to add a plain die gives just what the general way does" (
+  chances: List<Mass>,
+  dice: u8,
+) {
+  blows = chances.map(wounding => Blow {
+    wounding,
+    critical: wounding / 3,
+    damage: 1,
+    critical_damage: 1,
+  })
+
+  var quick = Volley {}, general = Volley {}
+  for _ in 0..dice {
+    quick.add_plain_die(blows)
+    general.add_die(blows)
+    expect quick == general
+  }
+}
