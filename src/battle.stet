@@ -62,6 +62,13 @@ pub fn Force.health(self) -> Int {
   @units.sum(kind => kind.count * kind.health)
 }
 
+// How many dice the whole force rolls in a round at this distance.
+pub fn Force.dice_at(self, distance: Distance) -> Int {
+  claim 0 <= result <= 10 * @health()
+
+  @units.sum(kind => kind.count * kind.dice_at(distance))
+}
+
 fn Force.longest_range(self) -> Distance {
   @units.filter(kind => kind.count > 0).map(kind => kind.range).max() else 0
 }

@@ -3,6 +3,16 @@ import ./battle { max_force_health }
 
 pub const max_round_work = 27_063_253
 
+// Working out a force's volleys takes a step for each die, from each number of wounds that the
+// target may have, to each number that it may then reach.
+pub fn volleys_work(dice: Int, target_health: Int) -> Int {
+  proved require 0 <= dice <= 10 * max_force_health, 0 <= target_health <= max_force_health
+
+  claim 0 <= result and 2 * result <= max_round_work
+
+  dice * ((target_health + 1) * (target_health + 2) / 2)
+}
+
 // From one position, where the two sides have this much health left. Each number of wounds that
 // the attacker may deal is a step, and so is each answer to it.
 pub spec fn exchange_work(attacker: Int, defender: Int) -> Int { (defender + 1) * (attacker + 2) }

@@ -6,7 +6,9 @@ import ./battle { Army, Battle, Count, Distance, Faces, max_force_health }
 import ./mass { Mass, Splitter, certain, ratio, share }
 import ./tally { Outcome, Position, Tally }
 import ./volley { Volley, Volleys }
-import ./effort { all_cells, exchange_work, max_round_work, next_cell, round_work, work_before }
+import ./effort {
+  all_cells, exchange_work, max_round_work, next_cell, round_work, volleys_work, work_before,
+}
 
 // An army, with what can be worked out before its rounds at one distance.
 type Fighter {
@@ -27,6 +29,17 @@ fn Fighter.new(die: Faces, army: Army, enemy: Army, distance: Distance) -> Fight
   survivors = List.filled_by(health + 1, wounds => army.force.survivors(wounds))
   holding = survivors.map(left => ratio(army.holding_faces(die, left), die))
   Fighter { health, survivors, holding, volleys: Volleys(die, army, enemy, distance) }
+}
+
+// Moves one closer, to `distance`. Its volleys only change if more dice are in range there. Returns
+// the work it took.
+fn Fighter.close_to(edit self, distance: Distance, die: Faces, army: Army, enemy: Army) -> Int {
+  proved require distance < 3
+
+  dice = army.force.dice_at(distance)
+  if dice == army.force.dice_at(distance + 1) { return 0 }
+  self = Fighter(die, army, enemy, distance)
+  volleys_work(dice, enemy.force.health())
 }
 
 fn Fighter.volley(self, own_wounds: Int, enemy_wounds: Int) -> read Volley {
@@ -62,6 +75,17 @@ fn Field.new(battle: Battle, distance: Distance) -> Field {
     attacker_strikes_first: battle.rules.first_strike == :attacker,
     distance,
   }
+}
+
+// Brings the armies one closer. Returns the work it took, which has to be counted, or a search's
+// approaches could keep it busy for longer than all of its rounds.
+fn Field.close_in(edit self, battle: Battle) -> Int {
+  proved require @distance > 0
+
+  Battle { attacker, defender, rules } = battle
+  @distance -= 1
+  @attacker.close_to(@distance, rules.die, attacker, defender)
+    + @defender.close_to(@distance, rules.die, defender, attacker)
 }
 
 // The grid has a row for each number of wounds on the defender.
@@ -238,8 +262,8 @@ fn Field.abandon(self, grid: [Mass], edit tally: Tally) {
   for cell, mass in grid { tally.add(:unresolved, @position(cell), mass) }
 }
 
-// `work` counts steps and not time, so it's the same on every run. It leaves out working out the
-// volleys at each distance, which the size of a force already bounds.
+// `work` counts steps and not time, so it's the same on every run. It leaves out what's done
+// before the first round, which the size of a force already bounds.
 pub data Fought { tally: Tally, work: Int }
 
 // Plays whole rounds until the battle has surely ended, or its work has reached `work_limit`. If
@@ -266,7 +290,9 @@ pub fn fight(battle: Battle, work_limit: Size) -> Fought {
     // The approach comes before round 1, so none of it is the last round.
     if field.distance == 0 { round += 1 }
     work += field.play_round(edit grid, round == battle.rules.max_rounds, edit tally)
-    if field.distance > 0 { field = Field(battle, field.distance - 1) }
+    if field.distance > 0 and work < work_limit and grid.any(mass => mass > 0) {
+      work += field.close_in(battle)
+    }
   }
 
   field.abandon(grid, edit tally)

@@ -118,3 +118,14 @@ test "the approach goes on after the only archer has died" {
   battle.defender.force.flee = Flee { at_losses: 0, morale: 3 }
   expect_shares(battle, 16, [(:defender_retreat, 15), (:stalemate, 1)])
 }
+
+test "bringing more dice into range is work, unless the battle is over by then" {
+  spear = Kind { ..orc, dice: 10, hit_on: 9 }  // It always misses, so it adds nothing to a round.
+  (bow, sure_bow) = (Kind { ..orc, range: 1 }, Kind { ..orc, range: 1, hit_on: 1 })
+  (archer, more_work) = each((bow, volleys_work(dice: 11, target_health: 1)), (sure_bow, 0))
+  var battle = versus(archer, Kind { ..orc, dice: 0 }, Rules { max_rounds: 1 })
+  battle.attacker.force.units.push(Kind { ..spear, range: 1 })
+  all_in_range = fight(battle, plenty_of_work).work
+  battle.attacker.force.units[1].range = 0
+  expect fight(battle, plenty_of_work).work == all_in_range + more_work
+}

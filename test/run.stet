@@ -105,20 +105,38 @@ fn slowest_search(more: Str = "") -> Text {
   question(turtle + `,"dice":0`, turtle, search + more)
 }
 
+// The slowest search that's known to spend its time on volleys. Every die has a critical, and more
+// come into range at each distance.
+fn heaviest_weapons_search(more: Str = "") -> Text {
+  weapon = `"hit_on":95,"dice":10,"armor":50,"damage":2,"reroll":1,"critical":{"on":100,"damage":3}`
+  latecomers =
+    List.filled_by(3, range => "\{\"name\":\"elf\",\"count\":1,\"range\":{range},{weapon}}")
+  search = `,"rules":{"die":100},"reinforce":{"side":"attacker","unit":"orc","target":100}`
+  question(`"count":0,"range":3,` + weapon, `"count":97,"range":3,` + weapon, search + more)
+    .replace("}]}", "},{latecomers.join(",")}]}")
+}
+
 // The default limit is five times the quick one, which takes a build that isn't optimized past the
 // server's 10 seconds. `stet test --thorough` runs this on an optimized one.
-fn check_slowest_search(port: net.Port) {
+fn check_slowest_searches(port: net.Port) {
   socket = connect(port)
   asked_at = Clock.monotonic()
   quick = ask(socket, slowest_search(quick_limit))
   if not quick.contains(`"status":"unresolved","added":13,`) { panic("the search gave {quick}") }
-  if (Clock.monotonic() - asked_at) * 5 > 7s {
-    Log.line("skipped the slowest search at the default limit, since this build is too slow for it")
+  is_slow_build = (Clock.monotonic() - asked_at) * 5 > 7s
+  armed = ask(socket, heaviest_weapons_search(quick_limit))
+  if not armed.contains(`"status":"unresolved","added":43,`) { panic("the search gave {armed}") }
+  if is_slow_build {
+    Log.line("skipped the slowest searches at the default limit, since this build is too slow")
     return
   }
 
-  full = ask(socket, slowest_search())
-  if not full.contains(`"status":"unresolved","added":24,`) { panic("the search gave {full}") }
+  for (search, added) in [(slowest_search(), 24), (heaviest_weapons_search(), 75)] {
+    full = ask(socket, search)
+    if not full.contains("\"status\":\"unresolved\",\"added\":{added},") {
+      panic("the search gave {full}")
+    }
+  }
 }
 
 // One editor sends more than the server will hold for it. Another is answered before those are.
@@ -262,7 +280,7 @@ fn main() {
     check_largest_datagram(port)
     check_hostile_datagrams(port)
     check_hardest_questions(port)
-    check_slowest_search(port)
+    check_slowest_searches(port)
     check_flood(port)
   })
 
