@@ -141,26 +141,18 @@ pub fn Army.holding_faces(self, die: Faces, survivors: Count) -> Int {
 }
 
 // All that a kind says, in a form that can be sorted. An optional can't be, so 0 stands for none.
-data KindKey { name: Name, numbers: [Int; 11] }
+data KindKey { name: Name, unit: [Int; 6], weapon: [Int; 5] }
 
 fn Kind.key(self) -> KindKey {
-  (critical_on, critical_damage) = (@critical?.on else 0, @critical?.damage else 0)
   KindKey {
     name: @name,
-    numbers: [
-      @count,
-      @hit_on,
-      @dice,
-      @health,
-      @armor,
-      @pierce,
-      @damage,
-      @reroll,
-      critical_on,
-      critical_damage,
-      @range,
-    ],
+    unit: [@count, @hit_on, @dice, @health, @armor, @pierce],
+    weapon: [@damage, @reroll, @critical?.on else 0, @critical?.damage else 0, @range],
   }
+}
+
+fn Army.key(self) -> (List<KindKey>, Flee, Ground) {
+  (@force.units.map(kind => kind.key()), @force.flee, @ground)
 }
 
 KindKey is Ordered
@@ -171,8 +163,15 @@ Ground is Ordered
 // Changing it would move the last digits of some answers.
 pub fn Army.is_before(self, other: Army) -> Bool { @key() < other.key() }
 
-fn Army.key(self) -> (List<KindKey>, Flee, Ground) {
-  (@force.units.map(kind => kind.key()), @force.flee, @ground)
+pub proof fn one_army_comes_first(a: Army, b: Army) {
+  require a != b
+
+  claim a.is_before(b) != b.is_before(a)
+
+  prove if a.key() == b.key() { a.force.units == b.force.units } by {
+    prove every at in 0..a.force.units.size { a.force.units[at].key() == b.force.units[at].key() }
+    prove every at in 0..a.force.units.size { a.force.units[at] == b.force.units[at] }
+  }
 }
 
 pub type Side = attacker | defender

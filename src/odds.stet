@@ -1,5 +1,5 @@
 // Works out a battle's odds, in a way that can't depend on which army is called the attacker.
-import ./battle { Battle, Rules, Side }
+import ./battle { Battle, Rules, Side, one_army_comes_first }
 import ./chances { Chances }
 import ./losses { Losses }
 import ./rounds
@@ -100,4 +100,6 @@ pub proof fn swapping_the_armies_swaps_their_odds(a: Battle, b: Battle, work_lim
   claim if Odds.of(a, work_limit) returns a_odds {
     if Odds.of(b, work_limit) returns b_odds { are_mirrored(a_odds, b_odds) }
   }
+
+  if a.attacker != a.defender { one_army_comes_first(a.attacker, a.defender) }
 }

@@ -35,6 +35,11 @@ fn Fighter.new(die: Faces, army: Army, enemy: Army, distance: Distance) -> Fight
 // the work it took.
 fn Fighter.close_to(edit self, distance: Distance, die: Faces, army: Army, enemy: Army) -> Int {
   proved require distance < 3
+  proved require @health == army.force.health(), @volleys.target_health() == enemy.force.health()
+
+  claim never panics
+  claim @health == army.force.health() and @volleys.target_health() == enemy.force.health()
+  claim 0 <= result and 2 * result <= max_round_work
 
   dice = army.force.dice_at(distance)
   if dice == army.force.dice_at(distance + 1) { return 0 }
@@ -65,9 +70,13 @@ type Field {
   claim @attacker.volleys.target_health() == @defender.health
   claim @defender.volleys.target_health() == @attacker.health
 
+spec fn Field.is_for(self, battle: Battle) -> Bool {
+  @attacker.health == battle.attacker.force.health()
+    and @defender.health == battle.defender.force.health()
+}
+
 fn Field.new(battle: Battle, distance: Distance) -> Field {
-  claim result.attacker.health == battle.attacker.force.health()
-  claim result.defender.health == battle.defender.force.health()
+  claim result.is_for(battle)
 
   Field {
     attacker: Fighter(battle.rules.die, battle.attacker, battle.defender, distance),
@@ -80,7 +89,11 @@ fn Field.new(battle: Battle, distance: Distance) -> Field {
 // Brings the armies one closer. Returns the work it took, which has to be counted, or a search's
 // approaches could keep it busy for longer than all of its rounds.
 fn Field.close_in(edit self, battle: Battle) -> Int {
-  proved require @distance > 0
+  proved require @distance > 0, @is_for(battle)
+
+  claim never panics
+  claim @is_for(battle)
+  claim 0 <= result <= max_round_work
 
   Battle { attacker, defender, rules } = battle
   @distance -= 1
@@ -285,6 +298,7 @@ pub fn fight(battle: Battle, work_limit: Size) -> Fought {
     // All of the probability has either ended or is still on the field.
     invariant tally.total() + grid.sum() == certain
     invariant tally.get(:unresolved) == 0 and field.fits(tally) and 0 <= round <= work
+    invariant field.is_for(battle) and grid.size == field.cells()
     decreases work_limit - work
 
     // The approach comes before round 1, so none of it is the last round.

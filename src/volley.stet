@@ -1,5 +1,5 @@
 // The wounds that one army's dice may deal to the other in a round.
-import ./battle { Army, Bonus, Count, Damage, Dice, Distance, Faces, Kind, faces_up_to }
+import ./battle { Army, Bonus, Count, Damage, Dice, Distance, Faces, Health, Kind, faces_up_to }
 import ./mass { Mass, certain, ratio, share }
 
 // `exactly[n]` is the chance of dealing n wounds. It stops at the most that can be dealt.
@@ -9,18 +9,26 @@ pub type Volley { pub readonly exactly: List<Mass> = [certain] }
 pub fn Volley.is_harmless(self) -> Bool { @exactly.size == 1 }
 
 // What one die may do to the unit that's in front.
-data Blow {
+type Blow {
   wounding: Mass,
   critical: Mass,  // The part of `wounding` that's critical.
   damage: Damage,
   critical_damage: Damage,
+}
+  claim @critical <= @wounding
+
+spec fn Blow.most_damage(self) -> Int { max(@damage, @critical_damage) }
+
+// No blow deals more wounds than the target has left to take.
+spec fn stay_within_target(blows: [Blow]) -> Bool {
+  every dealt in 0..blows.size { dealt + blows[dealt].most_damage() <= blows.size }
 }
 
 // Adds a die, which strikes `blows[n]` once n wounds have been dealt. That can vary because a unit
 // that dies exposes the next one's armor, and a wounded one has less health to lose. The list ends
 // with the target's health.
 fn Volley.add_die(edit self, blows: [Blow]) {
-  proved require @exactly.size <= blows.size + 1
+  proved require @exactly.size <= blows.size + 1, stay_within_target(blows)
 
   claim never panics
   claim @exactly.size <= blows.size + 1
@@ -53,44 +61,85 @@ fn Volley.add_plain_die(edit self, blows: [Blow]) {
 
 // Moves some of the chance of dealing `dealt` wounds to that of dealing `damage` more.
 fn Volley.wound(edit self, dealt: Int, damage: Damage, mass: Mass) {
+  proved require 0 <= dealt < @exactly.size, mass <= @exactly[dealt]
+
+  claim never panics
+  claim (old self).exactly.size <= @exactly.size <= max((old self).exactly.size, dealt + damage + 1)
+  claim @exactly[dealt] == (old self).exactly[dealt] - mass
+
   if mass == 0 { return }
   @exactly.grow_to(dealt + damage + 1, 0)
   @exactly[dealt] -= mass
   @exactly[dealt + damage] += mass
 }
 
-// What one of this kind's dice may do to the target, for each wound that it may have taken.
-fn blows_of(die: Faces, kind: Kind, hit_bonus: Bonus, target: Army) -> List<Blow> {
-  claim result.size == target.force.health()
+// The ways that a die may hit, out of the `die * die` that a roll and its reroll can fall.
+data Hits { ordinary: Ways, critical: Ways }
+type Ways = Int where 0 <= it <= 100 * 100
+
+fn Hits.new(die: Faces, kind: Kind, hit_bonus: Bonus) -> Hits {
+  claim never panics
+  claim result.ordinary + result.critical <= die * die
 
   missing_faces = faces_up_to(die, kind.hit_on - hit_bonus - 1)
-  critical_faces = die - max(missing_faces, faces_up_to(die, (kind.critical?.on else die + 1) - 1))
-  ordinary_faces = die - missing_faces - critical_faces
-  critical_damage = kind.critical?.damage else kind.damage
+  low_faces = if kind.critical is some(critical) { faces_up_to(die, critical.on - 1) } else { die }
+  ordinary_faces = max(low_faces - missing_faces, 0)
+  critical_faces = die - missing_faces - ordinary_faces
 
-  // Out of `die * die` ways, a face that hits comes up in `die` as the first roll, and in one more
-  // for each miss that's rerolled.
+  // A face that hits comes up in `die` ways as the first roll, and in one more for each miss that's
+  // rerolled.
   ways_per_face = die + min(missing_faces, kind.reroll)
-  critical = ratio(critical_faces * ways_per_face, die * die)
-  target.force.units.flat_map(front => {
-    blocking_faces = faces_up_to(die, front.armor + target.ground.armor - kind.pierce)
-    wounding_pairs = critical_faces * die + ordinary_faces * (die - blocking_faces)
-    wounding = ratio(wounding_pairs * ways_per_face, die * die * die)
-    List.filled_by(front.count * front.health, wounds => {
-      health_left = front.health - wounds % front.health
-      Blow {
-        wounding,
-        critical,
-        damage: min(kind.damage, health_left),
-        critical_damage: min(critical_damage, health_left),
-      }
-    })
-  })
+  Hits { ordinary: ordinary_faces * ways_per_face, critical: critical_faces * ways_per_face }
+}
+
+// A blow at a unit with this armor, before any of its damage is wasted.
+fn Blow.new(die: Faces, kind: Kind, hit_bonus: Bonus, armor: Int) -> Blow {
+  proved require -100 <= armor <= 200
+
+  claim never panics
+
+  hits = Hits(die, kind, hit_bonus)
+  unblocked_faces = die - faces_up_to(die, armor - kind.pierce)
+  Blow {
+    wounding: ratio(hits.critical * die + hits.ordinary * unblocked_faces, die * die * die),
+    critical: ratio(hits.critical * die, die * die * die),
+    damage: kind.damage,
+    critical_damage: kind.critical?.damage else kind.damage,
+  }
+}
+
+// Whatever the unit doesn't have left is wasted.
+fn Blow.limited_to(self, health_left: Health) -> Blow {
+  claim result.most_damage() <= health_left
+
+  Blow {
+    ..self,
+    damage: min(@damage, health_left),
+    critical_damage: min(@critical_damage, health_left),
+  }
+}
+
+// What one of this kind's dice may do to the target, for each wound that it may have taken.
+fn blows_of(die: Faces, kind: Kind, hit_bonus: Bonus, target: Army) -> List<Blow> {
+  claim never panics
+  claim result.size == target.force.health() and stay_within_target(result)
+
+  var blows = List<Blow>()
+  for rank, front in target.force.units {
+    invariant blows.size == target.force.health_ahead_of(rank) and stay_within_target(blows)
+
+    blow = Blow(die, kind, hit_bonus, front.armor + target.ground.armor)
+    blows.append(List.filled_by(front.count * front.health, wounds => {
+      blow.limited_to(front.health - wounds % front.health)
+    }))
+  }
+
+  blows
 }
 
 // Adds a volley for each of these units, which is the one before it and then that unit's dice.
 fn add_units(edit by_survivors: List<Volley>, count: Count, dice: Dice, blows: [Blow]) {
-  proved require by_survivors.size >= 1
+  proved require by_survivors.size >= 1, stay_within_target(blows)
   proved require every volley in by_survivors { volley.exactly.size <= blows.size + 1 }
 
   claim never panics
