@@ -1,5 +1,6 @@
-import ./battle { Flee, Kind, Rules }
-import ./samples { orc, plenty_of_work, troll, versus }
+import ./battle { Army, Flee, Kind, Rules }
+import ./model
+import ./samples { large_battle, orc, plenty_of_work, troll, versus }
 
 // Checks each outcome's chance against a fraction that was worked out by hand. An outcome that
 // isn't listed has to be impossible.
@@ -128,4 +129,25 @@ test "bringing more dice into range is work, unless the battle is over by then" 
   all_in_range = fight(battle, plenty_of_work).work
   battle.attacker.force.units[1].range = 0
   expect fight(battle, plenty_of_work).work == all_in_range + more_work
+}
+
+fn expect_no_more_dead_than_dice(by_wounds: [Mass], target: Army, shooter: Army, distance: Int) {
+  dice =
+    shooter.force.units.filter(kind => kind.range >= distance).sum(kind => kind.count * kind.dice)
+  for wounds, chance in by_wounds {
+    expect chance == 0 or target.force.dead_by_kind(wounds).sum() <= dice
+  }
+}
+
+test "a side never loses more units in a round than there were dice rolled at it" (seed: u32) {
+  var battle = large_battle(seed, (6, 100), max_rounds: none)
+  if battle.rules.first_strike == :defender { battle = battle.swapped() }
+  distance = model.approach(battle).first() else 0
+  tally = fight(battle, work_limit: 1).tally
+  expect_no_more_dead_than_dice(
+    tally.by_attacker_wounds, battle.attacker, battle.defender, distance,
+  )
+  expect_no_more_dead_than_dice(
+    tally.by_defender_wounds, battle.defender, battle.attacker, distance,
+  )
 }

@@ -1,6 +1,10 @@
 // The wounds that one army's dice may deal to the other in a round.
-import ./battle { Army, Bonus, Count, Damage, Dice, Distance, Faces, Health, Kind, faces_up_to }
+import ./battle {
+  Army, Bonus, Count, Damage, Dice, Distance, Faces, Force, Health, Kind, faces_up_to,
+}
 import ./mass { Mass, certain, ratio, share }
+
+part proofs/volley
 
 // `exactly[n]` is the chance of dealing n wounds. It stops at the most that can be dealt.
 pub type Volley { pub readonly exactly: List<Mass> = [certain] }
@@ -32,8 +36,12 @@ fn Volley.add_die(edit self, blows: [Blow]) {
 
   claim never panics
   claim @exactly.size <= blows.size + 1
+  claim is_within_a_blow(@exactly.size, (old self).exactly.size, blows)
 
   for dealt in reverse 0..min(@exactly.size, blows.size) {
+    invariant (old self).exactly.size <= @exactly.size <= blows.size + 1
+    invariant is_within_a_blow(@exactly.size, (old self).exactly.size, blows)
+
     blow = blows[dealt]
     wounding = share(@exactly[dealt], blow.wounding)
     critical = share(@exactly[dealt], blow.critical)
@@ -48,6 +56,7 @@ fn Volley.add_plain_die(edit self, blows: [Blow]) {
 
   claim never panics
   claim @exactly.size <= blows.size + 1
+  claim is_within_a_blow(@exactly.size, (old self).exactly.size, blows)
 
   if @exactly.size <= blows.size { @exactly.push(0) }
   for dealt in reverse 0..@exactly.size - 1 {
@@ -123,11 +132,14 @@ fn Blow.limited_to(self, health_left: Health) -> Blow {
 fn blows_of(die: Faces, kind: Kind, hit_bonus: Bonus, target: Army) -> List<Blow> {
   claim never panics
   claim result.size == target.force.health() and stay_within_target(result)
+  claim kill_at_most_one(result, target.force, 0)
 
   var blows = List<Blow>()
   for rank, front in target.force.units {
     invariant blows.size == target.force.health_ahead_of(rank) and stay_within_target(blows)
+    invariant kill_at_most_one(blows, target.force, 0)
 
+    proof front_unit_shields_the_rest(target.force, rank)
     blow = Blow(die, kind, hit_bonus, front.armor + target.ground.armor)
     blows.append(List.filled_by(front.count * front.health, wounds => {
       blow.limited_to(front.health - wounds % front.health)
@@ -138,19 +150,48 @@ fn blows_of(die: Faces, kind: Kind, hit_bonus: Bonus, target: Army) -> List<Blow
 }
 
 // Adds a volley for each of these units, which is the one before it and then that unit's dice.
-fn add_units(edit by_survivors: List<Volley>, count: Count, dice: Dice, blows: [Blow]) {
+fn add_units(
+  edit by_survivors: List<Volley>,
+  count: Count,
+  dice: Dice,
+  blows: [Blow],
+  target: ProofOnly<Force>,
+  wounds: Size,
+) {
   proved require by_survivors.size >= 1, stay_within_target(blows)
   proved require every volley in by_survivors { volley.exactly.size <= blows.size + 1 }
+  proved require kill_at_most_one(blows, target, wounds)
 
   claim never panics
   claim by_survivors.size == (old by_survivors).size + count
   claim every volley in by_survivors { volley.exactly.size <= blows.size + 1 }
 
+  // Each die that's added can kill one more unit, at most.
+  spec before = (old by_survivors).size
+  claim every at in 0..before { by_survivors[at] == (old by_survivors)[at] }
+  claim every at in before..by_survivors.size {
+    by_survivors[at].most_killed(target, wounds)
+      <= (old by_survivors)[before - 1].most_killed(target, wounds) + (at - before + 1) * dice
+  }
+
   is_plain = blows.all(blow => blow.damage == 1 and blow.critical_damage == 1)
   var volley = copy by_survivors[by_survivors.size - 1]
-  for _ in 0..count {
-    for _ in 0..dice {
+  spec killed = volley.most_killed(target, wounds)
+  for units in 0..count {
+    invariant by_survivors.size == before + units
+    invariant every at in 0..before { by_survivors[at] == (old by_survivors)[at] }
+    invariant every at in before..by_survivors.size {
+      by_survivors[at].most_killed(target, wounds) <= killed + (at - before + 1) * dice
+    }
+
+    invariant volley.most_killed(target, wounds) <= killed + units * dice
+
+    for rolled in 0..dice {
+      invariant volley.most_killed(target, wounds) <= killed + units * dice + rolled
+
+      spec earlier = volley
       if is_plain { volley.add_plain_die(blows) } else { volley.add_die(blows) }
+      proof one_die_kills_at_most_one(earlier, volley, blows, target, wounds)
     }
 
     by_survivors.push(volley)
@@ -182,6 +223,11 @@ pub fn Volleys.new(die: Faces, shooter: Army, target: Army, distance: Distance =
   claim result.target_health() == target.force.health()
   claim result.shooters() == shooter.force.size()
 
+  // No volley can kill more units than it has dice.
+  claim every wounds, by_survivors in result.by_target_wounds {
+    kill_no_more_than_their_dice(by_survivors, shooter.force.units, distance, target.force, wounds)
+  }
+
   var by_target_wounds = List.filled(target.force.health() + 1, List.filled(1, Volley {}))
   for rank, kind in reverse shooter.force.units {
     invariant by_target_wounds.size == target.force.health() + 1
@@ -190,9 +236,35 @@ pub fn Volleys.new(die: Faces, shooter: Army, target: Army, distance: Distance =
       by_survivors.size == 1 + shooter.force.units[rank..].sum(behind => behind.count)
     }
 
+    invariant every wounds, by_survivors in by_target_wounds {
+      kill_no_more_than_their_dice(
+        by_survivors,
+        shooter.force.units[rank..],
+        distance,
+        target.force,
+        wounds,
+      )
+    }
+
     blows = blows_of(die, kind, shooter.ground.hit, target)
     for target_wounds, edit by_survivors in by_target_wounds {
-      add_units(edit by_survivors, kind.count, kind.dice_at(distance), blows[target_wounds..])
+      spec behind = by_survivors
+      add_units(
+        edit by_survivors,
+        kind.count,
+        kind.dice_at(distance),
+        blows[target_wounds..],
+        proof_only(target.force),
+        target_wounds,
+      )
+      proof one_more_kind(
+        behind,
+        by_survivors,
+        shooter.force.units[rank..],
+        distance,
+        target.force,
+        target_wounds,
+      )
     }
   }
 
