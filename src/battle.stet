@@ -168,10 +168,7 @@ pub proof fn one_army_comes_first(a: Army, b: Army) {
 
   claim a.is_before(b) != b.is_before(a)
 
-  prove if a.key() == b.key() { a.force.units == b.force.units } by {
-    prove every at in 0..a.force.units.size { a.force.units[at].key() == b.force.units[at].key() }
-    prove every at in 0..a.force.units.size { a.force.units[at] == b.force.units[at] }
-  }
+  prove if a.key() == b.key() { a.force.units == b.force.units }
 }
 
 pub type Side = attacker | defender

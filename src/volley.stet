@@ -39,9 +39,6 @@ fn Volley.add_die(edit self, blows: [Blow]) {
   claim is_within_a_blow(@exactly.size, (old self).exactly.size, blows)
 
   for dealt in reverse 0..min(@exactly.size, blows.size) {
-    invariant (old self).exactly.size <= @exactly.size <= blows.size + 1
-    invariant is_within_a_blow(@exactly.size, (old self).exactly.size, blows)
-
     blow = blows[dealt]
     wounding = share(@exactly[dealt], blow.wounding)
     critical = share(@exactly[dealt], blow.critical)
@@ -137,7 +134,6 @@ fn blows_of(die: Faces, kind: Kind, hit_bonus: Bonus, target: Army) -> List<Blow
   var blows = List<Blow>()
   for rank, front in target.force.units {
     invariant blows.size == target.force.health_ahead_of(rank) and stay_within_target(blows)
-    invariant kill_at_most_one(blows, target.force, 0)
 
     proof front_unit_shields_the_rest(target.force, rank)
     blow = Blow(die, kind, hit_bonus, front.armor + target.ground.armor)
@@ -179,11 +175,6 @@ fn add_units(
   spec killed = volley.most_killed(target, wounds)
   for units in 0..count {
     invariant by_survivors.size == before + units
-    invariant every at in 0..before { by_survivors[at] == (old by_survivors)[at] }
-    invariant every at in before..by_survivors.size {
-      by_survivors[at].most_killed(target, wounds) <= killed + (at - before + 1) * dice
-    }
-
     invariant volley.most_killed(target, wounds) <= killed + units * dice
 
     for rolled in 0..dice {

@@ -45,12 +45,6 @@ proof fn more_wounds_kill_no_fewer(force: Force, fewer: Int, more: Int) {
   require fewer <= more
 
   claim force.dead(fewer) <= force.dead(more)
-
-  sum_le(
-    range_list(0, force.units.size),
-    kind => force.dead_of_kind(kind, fewer),
-    kind => force.dead_of_kind(kind, more),
-  )
 }
 
 proof fn one_die_kills_at_most_one(
@@ -97,14 +91,6 @@ proof fn one_blow_kills_at_most_one(force: Force, rank: Int, wounds: Int, damage
 
   prove wounds + damage <= force.units[rank].count * force.units[rank].health
   prove force.dead_of_kind(rank, start + damage) <= force.dead_of_kind(rank, start) + 1
-  prove every kind in 0..rank {
-    force.health_ahead_of(kind + 1) <= force.health_ahead_of(rank)
-  }
-
-  prove every kind in rank + 1..force.units.size {
-    force.health_ahead_of(rank + 1) <= force.health_ahead_of(kind)
-  }
-
   prove every kind in 0..force.units.size {
     kind == rank or force.dead_of_kind(kind, start + damage) == force.dead_of_kind(kind, start)
   }
