@@ -533,3 +533,20 @@ test "a bad weapon is told what's wrong, and where" {
   )
   expect complaint(`"count":1`, `"count":1,` + member) == `"attacker.units[0].` + problem
 }
+
+// Where the work limit falls depends on every step that's counted, and on which army is taken
+// first.
+test "plain weapons get the reply that they did before there were others, even at the work limit" {
+  defaults = each("", `,"damage":1,"reroll":0,"critical":null,"range":0`)
+  question = orcs_question(
+    `"count":9,"hit_on":5,"dice":2` + defaults,
+    `"count":12,"hit_on":3,"armor":1`,
+    `,"work_limit":5000`,
+  )
+  expect reply(question)
+    == `{"chances":{"attacker_victory":0.524429,"defender_victory":95.642339,`
+      + `"attacker_retreat":0.000000,"defender_retreat":0.000000,"both_retreat":0.000000,`
+      + `"both_destroyed":0.193702,"stalemate":0.000000,"unresolved":3.639530},`
+      + `"losses":{"attacker":{"average":8.94,"most_likely":9,"by_kind":[8.94]},`
+      + `"defender":{"average":5.69,"most_likely":5,"by_kind":[5.69]}}}`
+}
