@@ -106,13 +106,15 @@ fn slowest_search(more: Str = "") -> Text {
 }
 
 // The slowest search that's known to spend its time on volleys. Every die has a critical, and more
-// come into range at each distance.
+// come into range at each distance. The elves have 2 health, or every blow would be a plain one.
 fn heaviest_weapons_search(more: Str = "") -> Text {
-  weapon = `"hit_on":95,"dice":10,"armor":50,"damage":2,"reroll":1,"critical":{"on":100,"damage":3}`
-  latecomers =
-    List.filled_by(3, range => "\{\"name\":\"elf\",\"count\":1,\"range\":{range},{weapon}}")
+  weapon = `"hit_on":84,"dice":10,"armor":50,"damage":2,"reroll":1,"critical":{"on":100,"damage":3}`
+  latecomers = List.filled_by(
+    3,
+    range => "\{\"name\":\"elf\",\"count\":1,\"health\":2,\"range\":{range},{weapon}}",
+  )
   search = `,"rules":{"die":100},"reinforce":{"side":"attacker","unit":"orc","target":100}`
-  question(`"count":0,"range":3,` + weapon, `"count":97,"range":3,` + weapon, search + more)
+  question(`"count":0,"range":3,` + weapon, `"count":94,"range":3,` + weapon, search + more)
     .replace("}]}", "},{latecomers.join(",")}]}")
 }
 
@@ -125,13 +127,13 @@ fn check_slowest_searches(port: net.Port) {
   if not quick.contains(`"status":"unresolved","added":13,`) { panic("the search gave {quick}") }
   is_slow_build = (Clock.monotonic() - asked_at) * 5 > 7s
   armed = ask(socket, heaviest_weapons_search(quick_limit))
-  if not armed.contains(`"status":"unresolved","added":43,`) { panic("the search gave {armed}") }
+  if not armed.contains(`"status":"unresolved","added":56,`) { panic("the search gave {armed}") }
   if is_slow_build {
     Log.line("skipped the slowest searches at the default limit, since this build is too slow")
     return
   }
 
-  for (search, added) in [(slowest_search(), 24), (heaviest_weapons_search(), 75)] {
+  for (search, added) in [(slowest_search(), 24), (heaviest_weapons_search(), 90)] {
     full = ask(socket, search)
     if not full.contains("\"status\":\"unresolved\",\"added\":{added},") {
       panic("the search gave {full}")
