@@ -23,6 +23,8 @@
 - A critical hit deals its own `damage` even if that's less than the kind's. If its `on` is above the
   die's faces, it never happens.
 - A unit's `range` lengthens the approach even if it has no dice, or dies before they meet.
+- Each time that more of a side's dice come into range, working out its volleys again counts toward
+  the work limit. So a search with hundreds of dice at several ranges can run out of work.
 - The work limit can end a battle during the approach. What's left is then unresolved, even if it
   would have been a stalemate in round 1.
 - A stalemate is a battle that can never end, or that's still on after `max_rounds`.
