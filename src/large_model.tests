@@ -88,25 +88,39 @@ fn Camp.shoot(self, distance: Int, stage: Int, enemy: Camp, enemy_stage: Int) ->
 // The chance of each pair of stages, by the attacker's and then the defender's.
 type Grid = List<List<F64>>
 
-data War { attacker: Camp, defender: Camp, first_strike: Side?, verdict: Verdict }
+data War {
+  attacker: Camp,
+  defender: Camp,
+  first_strike: Side?,
+  verdict: Verdict,
+  volleys: Map<(Side, Int, Int, Int), List<(Int, F64)>> = Map(),
+}
 
 fn War.empty_grid(self) -> Grid {
   List.filled(@attacker.lines.size, List.filled(@defender.lines.size, 0.0))
 }
 
+// What this side's dice may leave of the other, from these stages.
+fn War.shoot(edit self, side: Side, distance: Int, a: Int, d: Int) -> List<(Int, F64)> {
+  @volleys.get_or_insert_by((side, distance, a, d), () => match side {
+    :attacker => @attacker.shoot(distance, a, @defender, d)
+    :defender => @defender.shoot(distance, d, @attacker, a)
+  })
+}
+
 // The stages that one round's dice may lead to.
-fn War.clash(self, distance: Int, a: Int, d: Int) -> List<(Int, Int, F64)> {
+fn War.clash(edit self, distance: Int, a: Int, d: Int) -> List<(Int, Int, F64)> {
   match @first_strike {
     none => {
-      replies = @defender.shoot(distance, d, @attacker, a)
-      @attacker.shoot(distance, a, @defender, d)
+      replies = @shoot(:defender, distance, a, d)
+      @shoot(:attacker, distance, a, d)
         .flat_map(((d2, p)) => { replies.map(((a2, q)) => (a2, d2, p * q)) })
     }
-    some(:attacker) => @attacker.shoot(distance, a, @defender, d).flat_map(((d2, p)) => {
-      @defender.shoot(distance, d2, @attacker, a).map(((a2, q)) => (a2, d2, p * q))
+    some(:attacker) => @shoot(:attacker, distance, a, d).flat_map(((d2, p)) => {
+      @shoot(:defender, distance, a, d2).map(((a2, q)) => (a2, d2, p * q))
     })
-    some(:defender) => @defender.shoot(distance, d, @attacker, a).flat_map(((a2, p)) => {
-      @attacker.shoot(distance, a2, @defender, d).map(((d2, q)) => (a2, d2, p * q))
+    some(:defender) => @shoot(:defender, distance, a, d).flat_map(((a2, p)) => {
+      @shoot(:attacker, distance, a2, d).map(((d2, q)) => (a2, d2, p * q))
     })
   }
 }

@@ -72,7 +72,7 @@ test "a force that meets itself has the odds of a plain model, on any ground" (
 }
 
 // The model's time grows with the positions that a battle can reach, so a full force either has a
-// small enemy or fights one round.
+// small enemy or fights only its approach and one round.
 table Shape      | health: (Int, Int) | max_rounds: Int? {
   to_the_end     | (20, 20)           | none
   a_few_rounds   | (16, 16)           | 4
