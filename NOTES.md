@@ -1,7 +1,13 @@
 # Notes
 
+## Open question
+- Should a little that's unresolved still show with few `places`? For now it's rounded like any other
+  chance, as it always has been at six places. So 99.7 of victory and 0.3 unresolved are written 100
+  and 0 with `places` 0. Always rounding it up would keep rule 2 to the letter, but would show a
+  millionth as a whole point, and take that point from another chance.
+
 ## Rules that must always hold
-1. The chances add up to exactly one hundred percent, and none is negative.
+1. The chances add up to exactly one hundred percent, and none is negative, at any `places`.
 2. The odds are the ones that my dice rules give. What the server didn't finish working out is shown
    as unresolved, and never as a victory, a retreat or a stalemate.
 3. The same question always gets the same answer.
@@ -14,6 +20,8 @@
 9. One die never harms more than one unit, so a side never loses more units in a round than there were
    dice rolled at it.
 10. On an idle server, even the slowest question gets an answer, and not `busy`, whatever its weapons.
+11. A shortened chance is less than 2, in its last place, from its full figure. One that's 0 stays 0.
+12. A question without `places` gets the same reply as with `places` 6.
 
 ## Other rules that a user would notice
 - `work_limit` may be 1 to 100,000,000, and is 100,000,000 if the question doesn't give it.
@@ -29,7 +37,8 @@
   would have been a stalemate in round 1.
 - A stalemate is a battle that can never end, or that's still on after `max_rounds`.
 - An enemy's retreat counts toward a target.
-- A target is compared with the chance rounded to four places, and 100 is no exception.
+- A target is compared with the chance rounded to four places, whatever `places` is, and 100 is no
+  exception.
 - An unresolved battle still shows its losses so far, which can be 0.
 - There's no sign-in, so anyone who can reach the port may ask.
 - An editor's questions, which are those from one socket, are answered in order, and a newer one
@@ -38,7 +47,13 @@
 - A wounded unit fights at full strength and isn't a loss. Nor is one that flees, and there's no pursuit.
 - A force with no units loses at once, and two such forces count as both destroyed.
 - If several numbers of losses are equally likely, the smallest is reported.
-- A chance may be off by up to 0.000003, so that the total is exact and equal sides stay equal.
+- A full figure may be off by up to 0.000003, so that the total is exact and equal sides stay equal.
+- `places` may be 0 to 6. Each chance is shortened to its nearest figure, unless that would break rule
+  1 or 4. Then the chances are the nearest that keep both, by the sum of their squared errors.
+- Sides whose victories and retreats are both equal in full stay equal when they're shortened. Any other
+  two equal chances may end up 1 apart in their last place.
+- `reinforce.chance` is shortened by itself, from its four places, so it needn't be the sum of the
+  victory and the retreat that are shown.
 - A misspelled or unknown member is refused, and never ignored.
 - A whole number can't be written with a point, so a `count` of 3.0 is refused.
 - A refusal has no `id` if the datagram isn't valid JSON, or repeats a member.
