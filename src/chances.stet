@@ -2,6 +2,7 @@
 import decimal
 import json { Json }
 import ./mass { certain }
+import ./places { Places, full_places, shorten }
 import ./tally { Tally }
 
 pub type Points = Decimal(6)
@@ -147,5 +148,41 @@ pub fn Chances.evened(self) -> Chances {
     defender_victory: victory,
     attacker_retreat: retreat,
     defender_retreat: retreat,
+  }
+}
+
+// Rounds each chance to this many places. A tie between the sides is settled by their figures, and
+// not by which is the attacker, so that swapping the armies still swaps their odds.
+pub fn Chances.shortened(self, places: Places) -> Chances {
+  if places == full_places { return self }
+  if (@attacker_victory, @attacker_retreat) < (@defender_victory, @defender_retreat) {
+    @swapped().shortened_as_given(places).swapped()
+  } else {
+    @shortened_as_given(places)
+  }
+}
+
+// `unresolved` comes first, so that it doesn't lose a tie to an outcome that was worked out.
+fn Chances.shortened_as_given(self, places: Places) -> Chances {
+  figures = [
+    @unresolved.units,
+    @stalemate.units,
+    @both_destroyed.units,
+    @both_retreat.units,
+    @attacker_victory.units,
+    @defender_victory.units,
+    @attacker_retreat.units,
+    @defender_retreat.units,
+  ]
+  short = shorten(figures, places)
+  Chances {
+    unresolved: Points.units(short[0]),
+    stalemate: Points.units(short[1]),
+    both_destroyed: Points.units(short[2]),
+    both_retreat: Points.units(short[3]),
+    attacker_victory: Points.units(short[4]),
+    defender_victory: Points.units(short[5]),
+    attacker_retreat: Points.units(short[6]),
+    defender_retreat: Points.units(short[7]),
   }
 }

@@ -43,3 +43,33 @@ test "equal masses show equal chances" (victory: u16, stalemate: u16) {
   chances = Chances.of(tally_of(weights, rest: :both_destroyed))
   expect chances.attacker_victory == chances.defender_victory
 }
+
+test "shortened chances stay close, and change sides with the armies" (
+  weights: [(Outcome, u16)],
+  rest: Outcome,
+  places: Places,
+) {
+  chances = Chances.of(tally_of(weights, rest))
+  short = chances.shortened(places)
+  unit = 10.pow(6 - places)
+  for outcome in Outcome.all {
+    (full, shown) = (chance_of(chances, outcome).units, chance_of(short, outcome).units)
+    expect shown % unit == 0 and (shown - full).abs() <= unit
+    if full == 0 { expect shown == 0 }
+  }
+
+  expect chances.swapped().shortened(places) == short.swapped()
+}
+
+test "a tie between the sides goes to the same army, whichever side it's on" {
+  chances = Chances.of(tally_of([(:attacker_victory, 7)], rest: :defender_victory))
+  short = chances.shortened(0)
+  expect chances.attacker_victory == 87.5
+  expect short.attacker_victory == 88 and short.defender_victory == 12
+  expect chances.swapped().shortened(0) == short.swapped()
+}
+
+test "what's unresolved wins a tie" {
+  other = each(Outcome.all.filter(outcome => outcome != :unresolved))
+  expect Chances.of(tally_of([(other, 7)], rest: :unresolved)).shortened(0).unresolved == 13
+}

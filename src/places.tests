@@ -1,0 +1,107 @@
+// Shortens figures that are given in tenths of a point to whole points.
+fn whole_points(tenths: [Int; 8]) -> [Int; 8] {
+  short = shorten(arrays.map(tenths, tenth => tenth * 100_000), 0)
+  arrays.map(short, figure => figure / 1_000_000)
+}
+
+test "each figure gets its nearest, if those total 100" {
+  expect whole_points([0, 0, 11, 0, 931, 58, 0, 0]) == [0, 0, 1, 0, 93, 6, 0, 0]
+  expect whole_points([146, 146, 146, 146, 104, 104, 104, 104]) == [15, 15, 15, 15, 10, 10, 10, 10]
+}
+
+test "otherwise the figure that's closest to halfway goes the other way" {
+  expect whole_points([0, 0, 103, 0, 504, 393, 0, 0]) == [0, 0, 10, 0, 51, 39, 0, 0]
+  expect whole_points([0, 0, 107, 0, 506, 387, 0, 0]) == [0, 0, 11, 0, 50, 39, 0, 0]
+}
+
+test "equal sides stay equal" {
+  expect whole_points([0, 0, 332, 0, 334, 334, 0, 0]) == [0, 0, 34, 0, 33, 33, 0, 0]
+  expect whole_points([0, 0, 328, 0, 336, 336, 0, 0]) == [0, 0, 32, 0, 34, 34, 0, 0]
+  expect whole_points([0, 0, 0, 0, 255, 255, 245, 245]) == [0, 0, 0, 0, 26, 26, 24, 24]
+}
+
+test "an exact figure gives way to equal sides, and an impossible one doesn't" {
+  expect whole_points([0, 0, 250, 0, 375, 375, 0, 0]) == [0, 0, 26, 0, 37, 37, 0, 0]
+}
+
+// Shares out 100 by these weights, in steps of `grain` millionths. What they leave goes to `rest`,
+// or to its pair if the sides are to be equal.
+fn figures_of(weights: [u8; 8], rest: Int, grain: Int, is_even: Bool) -> Figures {
+  total = weights.sum(weight => Int(weight)) + 1
+  var figures = arrays.map(weights, weight => 100_000_000 / grain * weight / total * grain)
+  if is_even {
+    for pair in [4, 6] {
+      figures[pair] = min(figures[pair], figures[pair + 1])
+      figures[pair + 1] = figures[pair]
+    }
+  }
+
+  left = 100_000_000 - figures.sum()
+  if is_even and rest >= 4 {
+    figures[rest] += left / 2
+    figures[rest ^ 1] += left / 2
+    figures[0] += left % 2
+  } else {
+    figures[rest] += left
+  }
+
+  figures
+}
+
+fn is_allowed(short: Figures, figures: Figures, unit: Int) -> Bool {
+  if short.sum() != 100_000_000 { return false }
+  for at, figure in figures {
+    if short[at] < 0 or short[at] % unit != 0 { return false }
+    if (short[at] - figure).abs() >= 2 * unit or (figure == 0 and short[at] != 0) { return false }
+  }
+
+  if figures[4] != figures[5] or figures[6] != figures[7] { return true }
+  short[4] == short[5] and short[6] == short[7]
+}
+
+fn distance(short: Figures, figures: Figures) -> Int {
+  var total = 0
+  for at, figure in figures { total += (short[at] - figure) * (short[at] - figure) }
+  total
+}
+
+// Tries each figure's nearest, and the one on either side of that, in every combination.
+fn least_distance(figures: Figures, unit: Int) -> Int {
+  var least = Int.max_value()
+  for combination in 0..3.pow(8) {
+    var short = figures, digits = combination
+    for edit figure in short {
+      figure = ((figure + unit / 2) / unit + digits % 3 - 1) * unit
+      digits /= 3
+    }
+
+    if is_allowed(short, figures, unit) { least = min(least, distance(short, figures)) }
+  }
+
+  least
+}
+
+type Index = Int where 0 <= it < 8
+
+// A coarse grain makes ties and exact figures common.
+table Grain | parts: Int {
+  halves    | 2
+  quarters  | 4
+  tenths    | 10
+  fine      | 1_000_000
+}
+
+test "no figures that keep the rules are nearer" (
+  weights: [u8; 8],
+  rest: Index,
+  grain: Grain,
+  is_even: Bool,
+  places: Places,
+) {
+  set_time_limit(120s)
+  unit = 10.pow(6 - places)
+  figures = figures_of(weights, rest, max(unit / grain.parts, 1), is_even)
+  short = shorten(figures, places)
+  expect is_allowed(short, figures, unit)
+  expect distance(short, figures) == least_distance(figures, unit)
+}
