@@ -4,6 +4,7 @@ import ./battle { Army, Battle, Force, Rules, Terrain }
 import ./chances { Chances }
 import ./losses { Losses }
 import ./odds { Odds }
+import ./places { Places, full_places, last_place }
 import ./reinforce
 
 // A sender's address can be forged, so a large reply to a small datagram could flood a stranger.
@@ -21,6 +22,7 @@ data Question is Json {
   terrain: Terrain = Terrain {},
   rules: Rules = Rules {},
   work_limit: WorkLimit = max_work,
+  places: Places = full_places,
   reinforce: reinforce.Request?,
 }
 
@@ -40,6 +42,38 @@ data BothLosses is Json { attacker: Losses, defender: Losses }
 data Reinforcement is Json { status: reinforce.Status, added: Int, chance: reinforce.Target }
 data Answer is Json { id: Int?, reinforce: Reinforcement?, chances: Chances, losses: BothLosses }
 
+// A Decimal is always written with all of its places, so a shortened answer is put together here.
+fn Answer.written_to(self, places: Places) -> Text {
+  if places == full_places { return json.encode(self) }
+
+  var reply = json.object()
+  if @id is some(id) { reply = reply.int("id", id) }
+  if @reinforce is some(told) {
+    kept = min(places, reinforce.target_places)
+    members = json.object()
+      .text("status", told.status.name)
+      .int("added", told.added)
+      .decimal("chance", 100 * told.chance.units / last_place(kept), kept)
+    reply = reply.object("reinforce", members)
+  }
+
+  var members = json.object()
+  for (name, chance) in [
+    ("attacker_victory", @chances.attacker_victory),
+    ("defender_victory", @chances.defender_victory),
+    ("attacker_retreat", @chances.attacker_retreat),
+    ("defender_retreat", @chances.defender_retreat),
+    ("both_retreat", @chances.both_retreat),
+    ("both_destroyed", @chances.both_destroyed),
+    ("stalemate", @chances.stalemate),
+    ("unresolved", @chances.unresolved),
+  ] {
+    members = members.decimal(name, chance.units / last_place(places), places)
+  }
+
+  reply.object("chances", members).put("losses", @losses).finish()
+}
+
 type ErrorCode = bad_question | busy
 data Refusal is Json { id: Int?, error: ErrorCode, message: Text }
 
@@ -52,14 +86,16 @@ pub fn reply_to(datagram: [u8]) -> Text? uses nothing {
   // A question that has an answer is sent that answer, and nothing else.
   claim if json.decode_strict<Question>(datagram) returns question {
     if answer(question) returns answered {
-      json.encode(answered).size > max_amplification * datagram.size
-        or result == json.encode(answered)
+      answered.written_to(question.places).size > max_amplification * datagram.size
+        or result == answered.written_to(question.places)
     }
   }
 
-  respond(datagram, question => json.encode(answer(question)) catch reinforce.UnclearUnit {} {
-    message = `"reinforce.unit": must name exactly one of that side's kinds of unit`
-    refuse(question.id, :bad_question, message)
+  respond(datagram, question => {
+    answer(question).written_to(question.places) catch reinforce.UnclearUnit {} {
+      message = `"reinforce.unit": must name exactly one of that side's kinds of unit`
+      refuse(question.id, :bad_question, message)
+    }
   })
 }
 
@@ -96,8 +132,8 @@ fn refuse_unread(datagram: [u8], problem: Str) -> Text? {
   refuse(document.at("id").as_int(), :bad_question, problem)
 }
 
-spec fn reports(answer: Answer, odds: Odds) -> Bool {
-  answer.chances == odds.chances
+spec fn reports(answer: Answer, odds: Odds, places: Places) -> Bool {
+  answer.chances == odds.chances.shortened(places)
     and answer.losses.attacker == odds.attacker_losses
     and answer.losses.defender == odds.defender_losses
 }
@@ -109,28 +145,30 @@ fn answer(question: Question) -> Answer {
   claim if question.reinforce is some(request) {
     if succeeds {
       reinforce.search(question.battle(), request, question.work_limit) returns found
-        and reports(result, found.odds)
+        and reports(result, found.odds, question.places)
         and result.reinforce is some(told)
-        and (told.status, told.added, told.chance) == (found.status, found.added, found.chance)
+        and (told.status, told.added) == (found.status, found.added)
+        and told.chance == reinforce.shortened(found.chance, question.places)
     } else {
       reinforce.search(question.battle(), request, question.work_limit) fails
     }
   } else {
     succeeds
       and result.reinforce is none
-      and reports(result, Odds.of(question.battle(), question.work_limit))
+      and reports(result, Odds.of(question.battle(), question.work_limit), question.places)
   }
 
   request = question.reinforce
-    else return report(question.id, none, Odds.of(question.battle(), question.work_limit))
+    else return report(question, none, Odds.of(question.battle(), question.work_limit))
   found = reinforce.search(question.battle(), request, question.work_limit)
-  reinforcement = Reinforcement { status: found.status, added: found.added, chance: found.chance }
-  report(question.id, reinforcement, found.odds)
+  chance = reinforce.shortened(found.chance, question.places)
+  report(question, Reinforcement { status: found.status, added: found.added, chance }, found.odds)
 }
 
-fn report(id: Int?, reinforcement: Reinforcement?, odds: Odds) -> Answer {
+fn report(question: Question, reinforcement: Reinforcement?, odds: Odds) -> Answer {
   losses = BothLosses { attacker: odds.attacker_losses, defender: odds.defender_losses }
-  Answer { id, reinforce: reinforcement, chances: odds.chances, losses }
+  chances = odds.chances.shortened(question.places)
+  Answer { id: question.id, reinforce: reinforcement, chances, losses }
 }
 
 fn refuse(id: Int?, error: ErrorCode, message: Str) -> Text {
@@ -144,6 +182,7 @@ spec fn are_swapped_questions(a: Question, b: Question) -> Bool {
     and a.terrain.defender == b.terrain.attacker
     and odds.are_swapped_rules(a.rules, b.rules)
     and a.work_limit == b.work_limit
+    and a.places == b.places
     and match (a.reinforce, b.reinforce) {
       (some(a_request), some(b_request)) => reinforce.are_swapped_requests(a_request, b_request)
       (none, none) => true

@@ -275,6 +275,7 @@ test "each number is accepted at both ends of its range, and refused beyond them
     (`"id":7`, `"rules":{"die":N}`, 2, 100),
     (`"id":7`, `"rules":{"max_rounds":N}`, 1, Int.max_value()),
     (`"id":7`, `"work_limit":N`, 1, 100_000_000),
+    (`"id":7`, `"places":N`, 0, 6),
     (`"id":7`, `"reinforce":{"side":"attacker","unit":"orc","target":N}`, 0, 100),
     (`"id":7`, `"reinforce":{"side":"attacker","unit":"orc","target":9,"max_added":N}`, 0, 100),
   )
@@ -549,4 +550,130 @@ test "plain weapons get the reply that they did before there were others, even a
       + `"both_destroyed":0.193702,"stalemate":0.000000,"unresolved":3.639530},`
       + `"losses":{"attacker":{"average":8.94,"most_likely":9,"by_kind":[8.94]},`
       + `"defender":{"average":5.69,"most_likely":5,"by_kind":[5.69]}}}`
+}
+
+fn with_places(question: Str, places: Int) -> Text { "\{\"places\":{places},{question[1..]}" }
+
+// The eight chances in their order, just as they're written.
+fn written_chances(question: Str, places: Int) -> Text {
+  document = json.parse(reply(with_places(question, places)))
+  var numbers = List<Text>()
+  for member in document.at("chances").entries() { numbers.push(member.value.json()) }
+  numbers.join(" ")
+}
+
+const lone_orc = `"count":1,"hit_on":4`
+const lone_dummy = lone_orc + `,"dice":0`
+
+test "chances are written with exactly the places that are asked for, and losses with two" {
+  question = orcs_question(lone_orc, lone_orc, one_round)
+  expect written_chances(question, 0) == "25 25 0 0 0 25 25 0"
+  expect written_chances(question, 2) == "25.00 25.00 0.00 0.00 0.00 25.00 25.00 0.00"
+  expect reply(with_places(question, each(0, 2))).count(`"average":0.50,`) == 2
+}
+
+test "a shortened chance is the nearest" {
+  question = orcs_question(lone_orc + `,"reroll":1`, lone_dummy, one_round)
+  expect written_chances(question, 0) == "58 0 0 0 0 0 42 0"
+  expect written_chances(question, 1) == "58.3 0.0 0.0 0.0 0.0 0.0 41.7 0.0"
+  expect written_chances(question, 3) == "58.333 0.000 0.000 0.000 0.000 0.000 41.667 0.000"
+}
+
+test "a certain victory is still 100" {
+  question = orcs_question(`"count":1,"hit_on":1`, lone_dummy)
+  expect written_chances(question, 0) == "100 0 0 0 0 0 0 0"
+  expect written_chances(question, 1) == "100.0 0.0 0.0 0.0 0.0 0.0 0.0 0.0"
+}
+
+test "README.md's weapons example is shortened" {
+  question = `{"attacker":{"units":[{"name":"spearman","count":6,"hit_on":4,"armor":2,"reroll":1},`
+    + `{"name":"archer","count":4,"hit_on":4,"range":2,"critical":{"on":6,"damage":2}}]},`
+    + `"defender":{"units":[{"name":"ogre","count":3,"hit_on":3,"dice":2,"health":4,"armor":2,`
+    + `"damage":2}]}}`
+  expect written_chances(question, 0) == "93 6 0 0 0 1 0 0"
+  expect written_chances(question, 2) == "93.08 5.83 0.00 0.00 0.00 1.09 0.00 0.00"
+}
+
+const archers_for_ogres = `{"id":1,"attacker":{"units":[`
+  + `{"name":"spearman","count":6,"hit_on":4,"armor":2},`
+  + `{"name":"archer","count":2,"hit_on":4,"pierce":1}],"flee":{"at_losses":50,"morale":3}},`
+  + `"defender":{"units":[{"name":"ogre","count":3,"hit_on":3,"dice":2,"health":3,"armor":1}]},`
+  + `"terrain":{"defender":{"armor":1}},"rules":{"max_rounds":6},`
+  + `"reinforce":{"side":"attacker","unit":"archer","target":75}}`
+
+test "README.md's search is shortened" {
+  expect reply(with_places(archers_for_ogres, 1))
+    == `{"id":1,"reinforce":{"status":"reached","added":3,"chance":75.6},`
+      + `"chances":{"attacker_victory":75.6,"defender_victory":3.4,"attacker_retreat":20.6,`
+      + `"defender_retreat":0.0,"both_retreat":0.0,"both_destroyed":0.4,"stalemate":0.0,`
+      + `"unresolved":0.0},"losses":{"attacker":{"average":5.49,"most_likely":6,`
+      + `"by_kind":[4.81,0.67]},"defender":{"average":2.69,"most_likely":3,"by_kind":[2.69]}}}`
+}
+
+test "a search's chance has four places at most" {
+  (places, chance) = each((0, "76"), (3, "75.603"), (4, "75.6029"), (5, "75.6029"), (6, "75.6029"))
+  expect reply(with_places(archers_for_ogres, places)).contains("\"chance\":{chance}}")
+}
+
+test "six places are the default" {
+  expect reply(with_places(archers_for_ogres, 6)) == reply(archers_for_ogres)
+}
+
+test "a target is compared with four places, however many are shown" {
+  // Two orcs beat one 90.4762% of the time.
+  search = `"reinforce":{"side":"attacker","unit":"orc","max_added":1,"target":`
+  expect duel_with(search + `90.4},"places":0`).reinforce
+    == Reinforcement { status: :reached, added: 1, chance: 90 }
+  expect duel_with(search + `90.5},"places":1`).reinforce
+    == Reinforcement { status: :out_of_reach, added: 1, chance: 90.5 }
+}
+
+test "bad places are told what's wrong, and where" {
+  places = each("-1", "7", "1.5", `"two"`, "2.0", "null")
+  expect complaint(`"id":7`, `"id":7,"places":` + places).starts_with(`"places": `)
+}
+
+test "an even battle stays even, and totals 100, where the nearest figures wouldn't" {
+  expect written_chances(duel, 0) == "33 33 0 0 0 34 0 0"
+  expect written_chances(orcs_question(lone_orc, lone_orc), 1)
+    == "33.3 33.3 0.0 0.0 0.0 33.4 0.0 0.0"
+}
+
+// Leaves out the digits and points of all that comes before the losses.
+fn outline(reply: Str) -> Text {
+  (odds, losses) = reply.cut_text(`"losses"`)
+  letters = odds.bytes.filter(byte => not byte.is_digit() and byte != '.')
+  letters.utf8_lossy() + (losses else panic("an answer has losses"))
+}
+
+test "fewer places change only the chances, which stay close and total exactly 100" (
+  draw: Draw,
+  places: Places,
+) {
+  set_time_limit(120s)
+  (full, short) = (reply(draw.text()), reply(with_places(draw.text(), places)))
+  expect outline(short) == outline(full)
+
+  (before, after) = (json.parse(full), json.parse(short))
+  unit = 10.pow(6 - places)
+  var total = 0
+  for member in after.at("chances").entries() {
+    shown = member.value.decimal(0, 100_000_000, places: 6)
+    figure = before.at("chances").at(member.name).decimal(0, 100_000_000, places: 6)
+    expect (member.value.json().cut('.').1?.size else 0) == places
+    expect (shown - figure).abs() <= unit and (figure > 0 or shown == 0)
+    total += shown
+  }
+
+  expect total == 100_000_000
+  if json.decode_strict<Answer>(full).reinforce is some(found) {
+    told = json.decode_strict<Answer>(short).reinforce else panic("the outlines are the same")
+    expect told.added == found.added
+    expect 2 * 100 * (told.chance - found.chance).units.abs() <= unit
+  }
+}
+
+test "swapping a whole question swaps its shortened reply" (draw: Draw, places: Places) {
+  set_time_limit(120s)
+  expect_mirrored_replies(with_places(draw.text(), places))
 }

@@ -5,12 +5,14 @@ import ./battle { Army, Battle, Count, Force, Kind, Name, Side, max_force_health
 import ./chances { Chances, Points }
 import ./effort { max_round_work }
 import ./odds { Odds, are_mirrored, are_swapped_battles }
+import ./places { Places }
 
 part proofs/reinforce
 
 // It has fewer places than the chances that are added up for it, so that their rounding can't make
 // 1/3 + 1/6 miss a target of 50.
 pub type Target = Decimal(4)
+pub const target_places = 4
 pub type TargetPercent = Target where 0 <= it <= 100
 
 pub data Request is Json {
@@ -70,6 +72,11 @@ fn rounded(chance: Points) -> Target {
   claim (100 * result.units - chance.units).abs() <= 50
 
   Target.from_decimal(chance, :half_even) else panic("a percentage is small")
+}
+
+// This is only for showing a chance. The search compares a target with all four places.
+pub fn shortened(chance: Target, places: Places) -> Target {
+  chance.round(places, :half_even) else panic("a percentage is small")
 }
 
 // Whether the target would be missed even if all that's unresolved went the side's way.
