@@ -2,7 +2,7 @@
 import decimal
 import json { Json }
 import ./mass { certain }
-import ./places { Places, full_places, shorten }
+import ./places { Places, full_places, is_shortened, shorten }
 import ./tally { Tally }
 
 pub type Points = Decimal(6)
@@ -151,9 +151,25 @@ pub fn Chances.evened(self) -> Chances {
   }
 }
 
+spec fn are_shortened(short: Chances, full: Chances, places: Places) -> Bool {
+  is_shortened(short.attacker_victory.units, full.attacker_victory.units, places)
+    and is_shortened(short.defender_victory.units, full.defender_victory.units, places)
+    and is_shortened(short.attacker_retreat.units, full.attacker_retreat.units, places)
+    and is_shortened(short.defender_retreat.units, full.defender_retreat.units, places)
+    and is_shortened(short.both_retreat.units, full.both_retreat.units, places)
+    and is_shortened(short.both_destroyed.units, full.both_destroyed.units, places)
+    and is_shortened(short.stalemate.units, full.stalemate.units, places)
+    and is_shortened(short.unresolved.units, full.unresolved.units, places)
+}
+
 // Rounds each chance to this many places. A tie between the sides is settled by their figures, and
 // not by which is the attacker, so that swapping the armies still swaps their odds.
 pub fn Chances.shortened(self, places: Places) -> Chances {
+  claim never panics
+  claim are_shortened(result, self, places)
+  claim if places == 6 { result == self }
+  claim if self == @swapped() { result == result.swapped() }
+
   if places == full_places { return self }
   if (@attacker_victory, @attacker_retreat) < (@defender_victory, @defender_retreat) {
     @swapped().shortened_as_given(places).swapped()
@@ -164,6 +180,12 @@ pub fn Chances.shortened(self, places: Places) -> Chances {
 
 // `unresolved` comes first, so that it doesn't lose a tie to an outcome that was worked out.
 fn Chances.shortened_as_given(self, places: Places) -> Chances {
+  proved require places < full_places
+
+  claim never panics
+  claim are_shortened(result, self, places)
+  claim if self == @swapped() { result == result.swapped() }
+
   figures = [
     @unresolved.units,
     @stalemate.units,

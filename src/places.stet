@@ -23,13 +23,50 @@ pub type Figures = [Int; 8]
 // The same, counted in units of the last place.
 type Shares = [Int; 8]
 
+// The shares total 100, and each is less than `error` units from its figure.
+spec fn are_near(shares: Shares, figures: Figures, unit: Int, error: Int) -> Bool {
+  shares.sum() * unit == 100_000_000 and every at in 0..8 {
+    0 <= shares[at] <= 100_000_000
+      and 0 <= figures[at] <= 100_000_000
+      and (shares[at] * unit - figures[at]).abs() < error * unit
+      and (figures[at] != 0 or shares[at] == 0)
+  }
+}
+
+// Both are in millionths of a point.
+pub spec fn is_shortened(short: Int, figure: Int, places: Places) -> Bool {
+  short % last_place(places) == 0
+    and (short - figure).abs() < 2 * last_place(places)
+    and (figure != 0 or short == 0)
+}
+
 // Each figure gets its nearest, if those total 100. Otherwise the ones that are closest to halfway
 // go the other way. Of two that are as close, the earlier is rounded up.
 pub fn shorten(figures: Figures, places: Places) -> Figures {
+  proved require figures.all(figure => figure >= 0), figures.sum() == 100_000_000
+
+  claim never panics
+  claim result.sum() == 100_000_000
+  claim every at in 0..8 {
+    result[at] >= 0 and is_shortened(result[at], figures[at], places)
+  }
+
+  claim if sides_are_equal(figures) { sides_are_equal(result) }
+
   unit = last_place(places)
   split = decimal.split_by_weights(100_000_000 / unit, figures) else panic("the figures total 100")
   var shares: Shares = arrays.filled_by(at => split[at])
+  prove are_near(shares, figures, unit, 1) and shares.sum() % 2 == 0 by { cases places }
   if sides_are_equal(figures) { shares = nearest_with_equal_sides(shares, figures, unit) }
+  in_millionths(shares, unit)
+}
+
+fn in_millionths(shares: Shares, unit: Int) -> Figures {
+  proved require 1 <= unit <= 1_000_000, every share in shares { 0 <= share <= 100_000_000 }
+
+  claim result.sum() == shares.sum() * unit
+  claim every at in 0..8 { result[at] == shares[at] * unit }
+
   arrays.map(shares, share => share * unit)
 }
 
@@ -40,14 +77,33 @@ fn sides_are_equal(figures: Figures) -> Bool {
 // The sides can't share an odd unit. So another possible outcome takes it from them, or gives them
 // one more, whichever leaves the figures nearest.
 fn nearest_with_equal_sides(shares: Shares, figures: Figures, unit: Int) -> Shares {
+  proved require 1 <= unit <= 1_000_000, sides_are_equal(figures)
+  proved require are_near(shares, figures, unit, 1), shares.sum() % 2 == 0
+
+  claim never panics
+  claim are_near(result, figures, unit, 2) and sides_are_equal(result)
+
   if shares[4..].sum() % 2 == 0 { return evened(shares, 0, 0) }
 
   var choices = List<Shares>()
   for other in 0..4 {
+    invariant every choice in choices {
+      are_near(choice, figures, unit, 2) and sides_are_equal(choice)
+    }
+
+    invariant choices.size <= other
+      and (choices.size > 0 or every done in 0..other { shares[done] == 0 })
+
     if figures[other] > 0 { choices.push(evened(shares, other, 1)) }
   }
 
   for other in reverse 0..4 {
+    invariant every choice in choices {
+      are_near(choice, figures, unit, 2) and sides_are_equal(choice)
+    }
+
+    invariant 0 < choices.size <= 8 - other
+
     if shares[other] > 0 { choices.push(evened(shares, other, -1)) }
   }
 
@@ -57,6 +113,19 @@ fn nearest_with_equal_sides(shares: Shares, figures: Figures, unit: Int) -> Shar
 
 // Moves this many units from the sides to another outcome, and gives each side half of the rest.
 fn evened(shares: Shares, other: Int, moved: Int) -> Shares {
+  proved require every share in shares { 0 <= share <= 100_000_000 }
+  proved require 0 <= other < 4, -1 <= moved <= 1, (shares[4..].sum() - moved) % 2 == 0
+  proved require (shares[4] - shares[5]).abs() <= 1, (shares[6] - shares[7]).abs() <= 1
+
+  claim never panics
+  claim result.sum() == shares.sum() and sides_are_equal(result)
+  claim every at in 0..4 {
+    result[at] == shares[at] + if at == other { moved } else { 0 }
+  }
+
+  claim result[4] == shares[4] or result[4] == shares[5]
+  claim result[6] == shares[6] or result[6] == shares[7]
+
   victory = if moved < 0 { max(shares[4], shares[5]) } else { min(shares[4], shares[5]) }
   retreat = (shares[4..].sum() - moved) / 2 - victory
   var even = [shares[0], shares[1], shares[2], shares[3], victory, victory, retreat, retreat]
@@ -65,7 +134,17 @@ fn evened(shares: Shares, other: Int, moved: Int) -> Shares {
 }
 
 fn squared_error(shares: Shares, figures: Figures, unit: Int) -> Int {
+  proved require 1 <= unit <= 1_000_000, are_near(shares, figures, unit, 2)
+
+  claim never panics
+
   var total = 0
-  for at, share in shares { total += (share * unit - figures[at]).pow(2) }
+  for at, share in shares {
+    invariant 0 <= total <= at * 4_000_000_000_000
+
+    error = share * unit - figures[at]
+    total += error * error
+  }
+
   total
 }

@@ -44,6 +44,8 @@ data Answer is Json { id: Int?, reinforce: Reinforcement?, chances: Chances, los
 
 // A Decimal is always written with all of its places, so a shortened answer is put together here.
 fn Answer.written_to(self, places: Places) -> Text {
+  claim if places == 6 { result == json.encode(self) }
+
   if places == full_places { return json.encode(self) }
 
   var reply = json.object()

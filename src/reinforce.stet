@@ -5,7 +5,7 @@ import ./battle { Army, Battle, Count, Force, Kind, Name, Side, max_force_health
 import ./chances { Chances, Points }
 import ./effort { max_round_work }
 import ./odds { Odds, are_mirrored, are_swapped_battles }
-import ./places { Places }
+import ./places { Places, last_place }
 
 part proofs/reinforce
 
@@ -76,6 +76,12 @@ fn rounded(chance: Points) -> Target {
 
 // This is only for showing a chance. The search compares a target with all four places.
 pub fn shortened(chance: Target, places: Places) -> Target {
+  proved require 0 <= chance <= 100
+
+  claim never panics
+  claim 100 * result.units % last_place(places) == 0
+  claim 2 * (100 * result.units - 100 * chance.units).abs() <= last_place(places)
+
   chance.round(places, :half_even) else panic("a percentage is small")
 }
 
