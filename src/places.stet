@@ -56,7 +56,7 @@ pub fn shorten(figures: Figures, places: Places) -> Figures {
   unit = last_place(places)
   split = decimal.split_by_weights(100_000_000 / unit, figures) else panic("the figures total 100")
   var shares: Shares = arrays.filled_by(at => split[at])
-  prove are_near(shares, figures, unit, 1) and shares.sum() % 2 == 0 by { cases places }
+  prove are_near(shares, figures, unit, 1) and shares.sum() % 2 == 0
   if sides_are_equal(figures) { shares = nearest_with_equal_sides(shares, figures, unit) }
   in_millionths(shares, unit)
 }
