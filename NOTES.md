@@ -49,7 +49,9 @@
 - If several numbers of losses are equally likely, the smallest is reported.
 - A full figure may be off by up to 0.000003, so that the total is exact and equal sides stay equal.
 - `places` may be 0 to 6. Each chance is shortened to its nearest figure, unless that would break rule
-  1 or 4. Then the chances are the nearest that keep both, by the sum of their squared errors.
+  1 or 4. Then the chances are the nearest that keep both, by the sum of their squared errors, with
+  none more than 1 off in its last place. Even an exact one can move, so equal sides' 37.5 and 37.5
+  beside a 25 are written 37, 37 and 26.
 - Sides whose victories and retreats are both equal in full stay equal when they're shortened. Any other
   two equal chances may end up 1 apart in their last place.
 - `reinforce.chance` is shortened by itself, from its four places, so it needn't be the sum of the

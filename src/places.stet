@@ -23,12 +23,12 @@ pub type Figures = [Int; 8]
 // The same, counted in units of the last place.
 type Shares = [Int; 8]
 
-// The shares total 100, and each is less than `error` units from its figure.
+// The shares total 100, and each is at most `error` millionths from its figure.
 spec fn are_near(shares: Shares, figures: Figures, unit: Int, error: Int) -> Bool {
   shares.sum() * unit == 100_000_000 and every at in 0..8 {
     0 <= shares[at] <= 100_000_000
       and 0 <= figures[at] <= 100_000_000
-      and (shares[at] * unit - figures[at]).abs() < error * unit
+      and (shares[at] * unit - figures[at]).abs() <= error
       and (figures[at] != 0 or shares[at] == 0)
   }
 }
@@ -36,12 +36,12 @@ spec fn are_near(shares: Shares, figures: Figures, unit: Int, error: Int) -> Boo
 // Both are in millionths of a point.
 pub spec fn is_shortened(short: Int, figure: Int, places: Places) -> Bool {
   short % last_place(places) == 0
-    and (short - figure).abs() < 2 * last_place(places)
+    and (short - figure).abs() <= last_place(places)
     and (figure != 0 or short == 0)
 }
 
 // Each figure gets its nearest, if those total 100. Otherwise the ones that are closest to halfway
-// go the other way. Of two that are as close, the earlier is rounded up.
+// go the other way. The first figure is favored in a tie.
 pub fn shorten(figures: Figures, places: Places) -> Figures {
   proved require figures.all(figure => figure >= 0), figures.sum() == 100_000_000
 
@@ -56,7 +56,7 @@ pub fn shorten(figures: Figures, places: Places) -> Figures {
   unit = last_place(places)
   split = decimal.split_by_weights(100_000_000 / unit, figures) else panic("the figures total 100")
   var shares: Shares = arrays.filled_by(at => split[at])
-  prove are_near(shares, figures, unit, 1) and shares.sum() % 2 == 0
+  prove are_near(shares, figures, unit, unit - 1) and shares.sum() % 2 == 0
   if sides_are_equal(figures) { shares = nearest_with_equal_sides(shares, figures, unit) }
   in_millionths(shares, unit)
 }
@@ -75,39 +75,31 @@ fn sides_are_equal(figures: Figures) -> Bool {
 }
 
 // The sides can't share an odd unit. So another possible outcome takes it from them, or gives them
-// one more, whichever leaves the figures nearest.
+// one more, whichever leaves the figures nearest. One that was already rounded that way can't.
 fn nearest_with_equal_sides(shares: Shares, figures: Figures, unit: Int) -> Shares {
   proved require 1 <= unit <= 1_000_000, sides_are_equal(figures)
-  proved require are_near(shares, figures, unit, 1), shares.sum() % 2 == 0
+  proved require are_near(shares, figures, unit, unit - 1), shares.sum() % 2 == 0
 
   claim never panics
-  claim are_near(result, figures, unit, 2) and sides_are_equal(result)
+  claim are_near(result, figures, unit, unit) and sides_are_equal(result)
 
   if shares[4..].sum() % 2 == 0 { return evened(shares, 0, 0) }
 
   var choices = List<Shares>()
   for other in 0..4 {
     invariant every choice in choices {
-      are_near(choice, figures, unit, 2) and sides_are_equal(choice)
+      are_near(choice, figures, unit, unit) and sides_are_equal(choice)
     }
 
-    invariant choices.size <= other
+    invariant choices.size <= 2 * other
       and (choices.size > 0 or every done in 0..other { shares[done] == 0 })
 
-    if figures[other] > 0 { choices.push(evened(shares, other, 1)) }
+    if figures[other] == 0 { continue }
+    if shares[other] * unit <= figures[other] { choices.push(evened(shares, other, 1)) }
+    if shares[other] * unit >= figures[other] { choices.push(evened(shares, other, -1)) }
   }
 
-  for other in reverse 0..4 {
-    invariant every choice in choices {
-      are_near(choice, figures, unit, 2) and sides_are_equal(choice)
-    }
-
-    invariant 0 < choices.size <= 8 - other
-
-    if shares[other] > 0 { choices.push(evened(shares, other, -1)) }
-  }
-
-  choices.min_by(choice => squared_error(choice, figures, unit))
+  choices.min_by(choice => (squared_error(choice, figures, unit), -choice[0]))
     else panic("the total is even, so another outcome has a share")
 }
 
@@ -134,13 +126,13 @@ fn evened(shares: Shares, other: Int, moved: Int) -> Shares {
 }
 
 fn squared_error(shares: Shares, figures: Figures, unit: Int) -> Int {
-  proved require 1 <= unit <= 1_000_000, are_near(shares, figures, unit, 2)
+  proved require 1 <= unit <= 1_000_000, are_near(shares, figures, unit, unit)
 
   claim never panics
 
   var total = 0
   for at, share in shares {
-    invariant 0 <= total <= at * 4_000_000_000_000
+    invariant 0 <= total <= at * 1_000_000_000_000
 
     error = share * unit - figures[at]
     total += error * error

@@ -24,6 +24,17 @@ test "an exact figure gives way to equal sides, and an impossible one doesn't" {
   expect whole_points([0, 0, 250, 0, 375, 375, 0, 0]) == [0, 0, 26, 0, 37, 37, 0, 0]
 }
 
+test "a figure that was rounded down isn't lowered again for the sides" {
+  figures = [0, 0, 25_040_000, 0, 12_740_000, 12_740_000, 24_740_000, 24_740_000]
+  expect shorten(figures, 0)
+    == [0, 0, 26_000_000, 0, 13_000_000, 13_000_000, 24_000_000, 24_000_000]
+}
+
+test "the first figure is favored in a tie between equal sides too" {
+  expect whole_points([125, 125, 0, 0, 125, 125, 250, 250]) == [13, 13, 0, 0, 12, 12, 25, 25]
+  expect whole_points([125, 135, 0, 0, 125, 125, 245, 245]) == [13, 13, 0, 0, 13, 13, 24, 24]
+}
+
 // Shares out 100 by these weights, in steps of `grain` millionths. What they leave goes to `rest`,
 // or to its pair if the sides are to be equal.
 fn figures_of(weights: [u8; 8], rest: Int, grain: Int, is_even: Bool) -> Figures {
@@ -52,7 +63,7 @@ fn is_allowed(short: Figures, figures: Figures, unit: Int) -> Bool {
   if short.sum() != 100_000_000 { return false }
   for at, figure in figures {
     if short[at] < 0 or short[at] % unit != 0 { return false }
-    if (short[at] - figure).abs() >= 2 * unit or (figure == 0 and short[at] != 0) { return false }
+    if (short[at] - figure).abs() > unit or (figure == 0 and short[at] != 0) { return false }
   }
 
   if figures[4] != figures[5] or figures[6] != figures[7] { return true }
