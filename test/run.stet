@@ -48,6 +48,8 @@ fn check_largest_datagram(port: net.Port) {
   answer = ask(socket, duel)
   if answer.contains("error") { panic("the duel was refused") }
   if ask(socket, duel.pad_end(65_507)) != answer { panic("padding changed the answer") }
+  short = ask(socket, question(lone_orc, lone_orc, `,"places":0`).pad_end(65_507))
+  if not short.contains(`"both_destroyed":34,`) { panic("whole points gave {short}") }
 }
 
 // Each of these is followed by a question, whose answer has to be the next thing that arrives.
