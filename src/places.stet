@@ -1,5 +1,4 @@
 // Shortens percentages to fewer places, so that they still total 100 and equal sides stay equal.
-import arrays
 import decimal
 
 pub const full_places = 6
@@ -55,7 +54,7 @@ pub fn shorten(figures: Figures, places: Places) -> Figures {
 
   unit = last_place(places)
   split = decimal.split_by_weights(100_000_000 / unit, figures) else panic("the figures total 100")
-  var shares: Shares = arrays.filled_by(at => split[at])
+  var shares = [split[0], split[1], split[2], split[3], split[4], split[5], split[6], split[7]]
   prove are_near(shares, figures, unit, unit - 1) and shares.sum() % 2 == 0
   if sides_are_equal(figures) { shares = nearest_with_equal_sides(shares, figures, unit) }
   in_millionths(shares, unit)
@@ -67,7 +66,9 @@ fn in_millionths(shares: Shares, unit: Int) -> Figures {
   claim result.sum() == shares.sum() * unit
   claim every at in 0..8 { result[at] == shares[at] * unit }
 
-  arrays.map(shares, share => share * unit)
+  var figures = [0; 8]
+  for at, share in shares { figures[at] = share * unit }
+  figures
 }
 
 fn sides_are_equal(figures: Figures) -> Bool {

@@ -1,7 +1,10 @@
 // Shortens figures that are given in tenths of a point to whole points.
 fn whole_points(tenths: [Int; 8]) -> [Int; 8] {
-  short = shorten(arrays.map(tenths, tenth => tenth * 100_000), 0)
-  arrays.map(short, figure => figure / 1_000_000)
+  var figures = tenths
+  for edit figure in figures { figure *= 100_000 }
+  var short = shorten(figures, 0)
+  for edit figure in short { figure /= 1_000_000 }
+  short
 }
 
 test "each figure gets its nearest, if those total 100" {
@@ -39,7 +42,8 @@ test "the first figure is favored in a tie between equal sides too" {
 // or to its pair if the sides are to be equal.
 fn figures_of(weights: [u8; 8], rest: Int, grain: Int, is_even: Bool) -> Figures {
   total = weights.sum(weight => Int(weight)) + 1
-  var figures = arrays.map(weights, weight => 100_000_000 / grain * weight / total * grain)
+  var figures = [0; 8]
+  for at, weight in weights { figures[at] = 100_000_000 / grain * weight / total * grain }
   if is_even {
     for pair in [4, 6] {
       figures[pair] = min(figures[pair], figures[pair + 1])
