@@ -45,3 +45,33 @@ README.md or NOTES.md allows each of these. A unit has `hit_on` 4 and the defaul
 Two things that README.md called proved are only tested. In a scratch copy, every claim in src/rounds.stet
 was still proved after a battle that ran short of work was made a stalemate, and bringing dice into
 range was made to count as no work. The committed code does both correctly.
+
+## 2027-01-09, a second review, at df5af5f: no bug found
+
+### What was tried, on the built server, where the first review didn't look
+- **Large battles.** 35,000 random battles, with up to 12 kinds and 100 health a side, and every weapon,
+  agreed with a new model that solves a battle directly, in chances and losses. Each was asked again at
+  a random `work_limit`, which never inflated an outcome, and `unresolved` covered what was missing.
+- **Large searches.** 7,500 were checked against that model at every number that they passed over. 19,800
+  smaller ones were asked at six low limits, and each gave the same `status` and `added`, or `unresolved`.
+- **One army written two ways.** In 61,000 battles, splitting a kind in two and listing a ranged kind with
+  a `count` of 0 changed no chance, and neither side's average or likeliest loss.
+- **Damaged questions.** 820,000 had bytes changed, dropped or added. Every reply was valid JSON within
+  four times the size, and the 22,000 that were still questions got the model's odds. Also names that
+  differ only in case, spacing or Unicode form, and 14 ways to write a `target`.
+- **Rule 10.** About 580 variations on the first review's slowest search, most of them by hill climbing,
+  found none slower. That one took 5.0 to 5.3 seconds here, and none got `busy`.
+- **The process.** One core, 64 open files, a port in use, editors that leave before their reply, 1,000
+  machines at once, and a reply sent back to the server. Memory stayed flat over 240,000 senders. Work
+  stopped once its question got `busy`, and the server recovered from a 12-second suspension.
+
+### For the owner to decide
+README.md allows both of these. A unit has the defaults, unless it says otherwise.
+1. **A search can give up on plain six-sided armies, even at the highest `work_limit`.** Every unit has
+   `hit_on` 6 and `armor` 5. One attacks 70, and is reinforced to a `target` of 75. After 1.6 seconds, it's
+   `unresolved` with 68 added. The answer is 75 units in all, which the same question finds in 0.4 seconds
+   if it starts from 70 attackers. At the 20000000 that README.md suggests for a drag, this also happens
+   with `hit_on` 5 and `armor` 3. Should README.md say to ask again, with `added` put into the `count`?
+2. **The odds of such a search look final.** That second one shows a `chance` of 8.7437 with 61 added, beside
+   a `chances.unresolved` of 0, though 74 added would give 79.0521. Only its `status` says that it stopped
+   early, so an editor that prints just the numbers would mislead.
