@@ -677,3 +677,23 @@ test "swapping a whole question swaps its shortened reply" (draw: Draw, places: 
   set_time_limit(120s)
   expect_mirrored_replies(with_places(draw.text(), places))
 }
+
+test "an unfinished battle doesn't look won" {
+  (work_limit, places, expected) = each(
+    (50, 6, "99.609376 0.000000 0.000000 0.000000 0.000000 0.000000 0.000000 0.390624"),
+    (50, 0, "99 0 0 0 0 0 0 1"),
+    (50, 1, "99.6 0.0 0.0 0.0 0.0 0.0 0.0 0.4"),
+    (100, 6, "99.996948 0.000000 0.000000 0.000000 0.000000 0.000000 0.000000 0.003052"),
+    (100, 1, "99.9 0.0 0.0 0.0 0.0 0.0 0.0 0.1"),
+    (100, 2, "99.99 0.00 0.00 0.00 0.00 0.00 0.00 0.01"),
+  )
+  question = orcs_question(lone_orc, lone_dummy, ",\"work_limit\":{work_limit}")
+  expect written_chances(question, places) == expected
+}
+
+test "an unfinished even battle shows as unfinished, and stays even" {
+  question = orcs_question(lone_orc, lone_orc, `,"work_limit":60`)
+  expect written_chances(question, 6).ends_with(" 0.024414")
+  expect written_chances(question, 0) == "33 33 0 0 0 33 0 1"
+  expect written_chances(question, 1) == "33.3 33.3 0.0 0.0 0.0 33.3 0.0 0.1"
+}
