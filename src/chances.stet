@@ -167,6 +167,7 @@ spec fn are_shortened(short: Chances, full: Chances, places: Places) -> Bool {
 pub fn Chances.shortened(self, places: Places) -> Chances {
   claim never panics
   claim are_shortened(result, self, places)
+  claim (result.unresolved > 0) == (@unresolved > 0)
   claim if places == 6 { result == self }
   claim if self == @swapped() { result == result.swapped() }
 

@@ -697,3 +697,12 @@ test "an unfinished even battle shows as unfinished, and stays even" {
   expect written_chances(question, 0) == "33 33 0 0 0 33 0 1"
   expect written_chances(question, 1) == "33.3 33.3 0.0 0.0 0.0 33.3 0.0 0.1"
 }
+
+test "a reply shows something unresolved just when its full figures do" (draw: Draw) {
+  set_time_limit(120s)
+  full = json.decode_strict<Answer>(reply(draw.text())).chances
+  for places in 0..6 {
+    short = json.decode_strict<Answer>(reply(with_places(draw.text(), places))).chances
+    expect (short.unresolved > 0) == (full.unresolved > 0)
+  }
+}
