@@ -1,15 +1,10 @@
 # Notes
 
-## Open question
-- Should a little that's unresolved still show with few `places`? For now it's rounded like any other
-  chance, as it always has been at six places. So 99.7 of victory and 0.3 unresolved are written 100
-  and 0 with `places` 0. Always rounding it up would keep rule 2 to the letter, but would show a
-  millionth as a whole point, and take that point from another chance.
-
 ## Rules that must always hold
 1. The chances add up to exactly one hundred percent, and none is negative, at any `places`.
 2. The odds are the ones that my dice rules give. What the server didn't finish working out is shown
-   as unresolved, and never as a victory, a retreat or a stalemate.
+   as unresolved, and never as a victory, a retreat or a stalemate. An `unresolved` that isn't 0 in
+   full, which means at six places, isn't written 0 at any `places`.
 3. The same question always gets the same answer.
 4. If the rules favor neither side, swapping the armies swaps their odds, to the last digit.
 5. If I'm told that some reinforcements reach my target, they do, and no fewer would.
@@ -49,9 +44,9 @@
 - If several numbers of losses are equally likely, the smallest is reported.
 - A full figure may be off by up to 0.000003, so that the total is exact and equal sides stay equal.
 - `places` may be 0 to 6. Each chance is shortened to its nearest figure, unless that would break rule
-  1 or 4. Then the chances are the nearest that keep both, by the sum of their squared errors, with
-  none more than 1 off in its last place. Even an exact one can move, so equal sides' 37.5 and 37.5
-  beside a 25 are written 37, 37 and 26.
+  1, 2 or 4. Then the chances are the nearest that keep those, by the sum of their squared errors, with
+  none more than 1 off in its last place unless nothing else will do. Even an exact one can move, so
+  equal sides' 37.5 and 37.5 beside a 25 are written 37, 37 and 26.
 - Sides whose victories and retreats are both equal in full stay equal when they're shortened. Any other
   two equal chances may end up 1 apart in their last place.
 - `reinforce.chance` is shortened by itself, from its four places, so it needn't be the sum of the

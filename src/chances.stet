@@ -2,7 +2,7 @@
 import decimal
 import json { Json }
 import ./mass { certain }
-import ./places { Places, full_places, is_shortened, shorten }
+import ./places { Figures, Places, are_shortened, full_places, shorten }
 import ./tally { Tally }
 
 pub type Points = Decimal(6)
@@ -151,22 +151,24 @@ pub fn Chances.evened(self) -> Chances {
   }
 }
 
-spec fn are_shortened(short: Chances, full: Chances, places: Places) -> Bool {
-  is_shortened(short.attacker_victory.units, full.attacker_victory.units, places)
-    and is_shortened(short.defender_victory.units, full.defender_victory.units, places)
-    and is_shortened(short.attacker_retreat.units, full.attacker_retreat.units, places)
-    and is_shortened(short.defender_retreat.units, full.defender_retreat.units, places)
-    and is_shortened(short.both_retreat.units, full.both_retreat.units, places)
-    and is_shortened(short.both_destroyed.units, full.both_destroyed.units, places)
-    and is_shortened(short.stalemate.units, full.stalemate.units, places)
-    and is_shortened(short.unresolved.units, full.unresolved.units, places)
+fn Chances.figures(self) -> Figures {
+  [
+    @unresolved.units,
+    @stalemate.units,
+    @both_destroyed.units,
+    @both_retreat.units,
+    @attacker_victory.units,
+    @defender_victory.units,
+    @attacker_retreat.units,
+    @defender_retreat.units,
+  ]
 }
 
 // Rounds each chance to this many places. A tie between the sides is settled by their figures, and
 // not by which is the attacker, so that swapping the armies still swaps their odds.
 pub fn Chances.shortened(self, places: Places) -> Chances {
   claim never panics
-  claim are_shortened(result, self, places)
+  claim are_shortened(result.figures(), @figures(), places)
   claim (result.unresolved > 0) == (@unresolved > 0)
   claim if places == 6 { result == self }
   claim if self == @swapped() { result == result.swapped() }
@@ -179,25 +181,15 @@ pub fn Chances.shortened(self, places: Places) -> Chances {
   }
 }
 
-// `unresolved` comes first, so that it doesn't lose a tie to an outcome that was worked out.
 fn Chances.shortened_as_given(self, places: Places) -> Chances {
   proved require places < full_places
 
   claim never panics
-  claim are_shortened(result, self, places)
+  claim are_shortened(result.figures(), @figures(), places)
+  claim (result.unresolved > 0) == (@unresolved > 0)
   claim if self == @swapped() { result == result.swapped() }
 
-  figures = [
-    @unresolved.units,
-    @stalemate.units,
-    @both_destroyed.units,
-    @both_retreat.units,
-    @attacker_victory.units,
-    @defender_victory.units,
-    @attacker_retreat.units,
-    @defender_retreat.units,
-  ]
-  short = shorten(figures, places)
+  short = shorten(@figures(), places)
   Chances {
     unresolved: Points.units(short[0]),
     stalemate: Points.units(short[1]),

@@ -1,4 +1,4 @@
-import ./samples { chance_of }
+import ./samples { chance_of, leeway }
 import ./tally { Outcome, Position }
 
 // Shares out certainty by these weights. What they leave goes to `rest`.
@@ -54,7 +54,7 @@ test "shortened chances stay close, and change sides with the armies" (
   unit = 10.pow(6 - places)
   for outcome in Outcome.all {
     (full, shown) = (chance_of(chances, outcome).units, chance_of(short, outcome).units)
-    expect shown % unit == 0 and (shown - full).abs() <= unit
+    expect shown % unit == 0 and (shown - full).abs() <= leeway(chances, outcome, unit)
     if full == 0 { expect shown == 0 }
   }
 

@@ -1,4 +1,5 @@
-// Shortens percentages to fewer places, so that they still total 100 and equal sides stay equal.
+// Shortens percentages to fewer places, so that they still total 100, equal sides stay equal, and
+// none misleads.
 import decimal
 
 pub const full_places = 6
@@ -15,8 +16,8 @@ pub table last_place(places: Places) -> Int {
   6 => 1
 }
 
-// In millionths of a point. The first four are outcomes that belong to neither side. Then come the
-// two sides' victories, and their retreats.
+// In millionths of a point. The first four are outcomes that belong to neither side, beginning with
+// what's unresolved. Then come the two sides' victories, and their retreats.
 pub type Figures = [Int; 8]
 
 // The same, counted in units of the last place.
@@ -32,30 +33,39 @@ spec fn are_near(shares: Shares, figures: Figures, unit: Int, error: Int) -> Boo
   }
 }
 
-// Both are in millionths of a point.
-pub spec fn is_shortened(short: Int, figure: Int, places: Places) -> Bool {
-  short % last_place(places) == 0
-    and (short - figure).abs() <= last_place(places)
-    and (figure != 0 or short == 0)
+// Equal sides take an even number of units, so if only one other outcome is possible, it has to as
+// well. Then a little that's unresolved can't be 0 or 1.
+spec fn is_cornered(figures: Figures, at: Int, unit: Int) -> Bool {
+  sides_are_equal(figures) and at == 0 and figures[0] == figures[..4].sum() and figures[0] < unit
+}
+
+// Each is at most 1 off in its last place, or less than 2 where nothing else will do.
+pub spec fn are_shortened(short: Figures, figures: Figures, places: Places) -> Bool {
+  unit = last_place(places)
+  every at in 0..8 {
+    error = (short[at] - figures[at]).abs()
+    short[at] % unit == 0
+      and (error <= unit or (error < 2 * unit and is_cornered(figures, at, unit)))
+      and (figures[at] != 0 or short[at] == 0)
+  }
 }
 
 // Each figure gets its nearest, if those total 100. Otherwise the ones that are closest to halfway
-// go the other way. The first figure is favored in a tie.
+// go the other way, as does one that would mislead. The first figure is favored in a tie.
 pub fn shorten(figures: Figures, places: Places) -> Figures {
   proved require figures.all(figure => figure >= 0), figures.sum() == 100_000_000
 
   claim never panics
   claim result.sum() == 100_000_000
-  claim every at in 0..8 {
-    result[at] >= 0 and is_shortened(result[at], figures[at], places)
-  }
-
+  claim result.all(figure => figure >= 0) and are_shortened(result, figures, places)
+  claim if figures[0] > 0 { result[0] > 0 }
   claim if sides_are_equal(figures) { sides_are_equal(result) }
 
   unit = last_place(places)
   split = decimal.split_by_weights(100_000_000 / unit, figures) else panic("the figures total 100")
   var shares = [split[0], split[1], split[2], split[3], split[4], split[5], split[6], split[7]]
   prove are_near(shares, figures, unit, unit - 1) and shares.sum() % 2 == 0
+  shares = corrected(shares, figures, unit)
   if sides_are_equal(figures) { shares = nearest_with_equal_sides(shares, figures, unit) }
   in_millionths(shares, unit)
 }
@@ -71,37 +81,78 @@ fn in_millionths(shares: Shares, unit: Int) -> Figures {
   figures
 }
 
+// Whether this share for one of the figures would make an unfinished battle look finished.
+fn misleads(share: Int, figures: Figures, at: Int) -> Bool {
+  at == 0 and share == 0 and figures[at] > 0
+}
+
+spec fn are_honest(shares: Shares, figures: Figures) -> Bool {
+  every at in 0..8 { not misleads(shares[at], figures, at) }
+}
+
+// If a share would mislead, moves the one unit that mends it and leaves the figures nearest.
+fn corrected(take shares: Shares, figures: Figures, unit: Int) -> Shares {
+  proved require 1 <= unit <= 1_000_000, figures.sum() == 100_000_000
+  proved require are_near(shares, figures, unit, unit - 1)
+
+  claim never panics
+  claim are_near(result, figures, unit, unit - 1) and are_honest(result, figures)
+  claim result.sum() == (old shares).sum()
+
+  if not misleads(shares[0], figures, 0) { return shares }
+
+  // The earlier of two that were rounded alike is favored.
+  errors = List.filled_by(8, at => (shares[at] * unit - figures[at], at))
+  (_, highest) = errors.max() else never
+  prove shares[highest] * unit > figures[highest]
+  shares[highest] -= 1
+  shares[0] += 1
+  shares
+}
+
 fn sides_are_equal(figures: Figures) -> Bool {
   figures[4] == figures[5] and figures[6] == figures[7]
 }
 
 // The sides can't share an odd unit. So another possible outcome takes it from them, or gives them
-// one more, whichever leaves the figures nearest. One that was already rounded that way can't.
+// one more, whichever leaves the figures nearest and doesn't mislead. One that was already rounded
+// that way does so only if there's no other choice.
 fn nearest_with_equal_sides(shares: Shares, figures: Figures, unit: Int) -> Shares {
   proved require 1 <= unit <= 1_000_000, sides_are_equal(figures)
   proved require are_near(shares, figures, unit, unit - 1), shares.sum() % 2 == 0
+  proved require are_honest(shares, figures)
 
   claim never panics
-  claim are_near(result, figures, unit, unit) and sides_are_equal(result)
+  claim are_near(result, figures, unit, 2 * unit - 1) and sides_are_equal(result)
+  claim are_honest(result, figures)
+  claim every at in 0..8 {
+    (result[at] * unit - figures[at]).abs() <= unit or is_cornered(figures, at, unit)
+  }
 
   if shares[4..].sum() % 2 == 0 { return evened(shares, 0, 0) }
 
   var choices = List<Shares>()
   for other in 0..4 {
     invariant every choice in choices {
-      are_near(choice, figures, unit, unit) and sides_are_equal(choice)
+      are_near(choice, figures, unit, unit)
+        and sides_are_equal(choice)
+        and are_honest(choice, figures)
     }
 
     invariant choices.size <= 2 * other
-      and (choices.size > 0 or every done in 0..other { shares[done] == 0 })
+    invariant choices.size > 0 or every done in 0..other {
+      figures[done] == 0 or (done == 0 and shares[done] == 1 and figures[done] < unit)
+    }
 
     if figures[other] == 0 { continue }
     if shares[other] * unit <= figures[other] { choices.push(evened(shares, other, 1)) }
-    if shares[other] * unit >= figures[other] { choices.push(evened(shares, other, -1)) }
+    if shares[other] * unit >= figures[other] and not misleads(shares[other] - 1, figures, other) {
+      choices.push(evened(shares, other, -1))
+    }
   }
 
   choices.min_by(choice => (squared_error(choice, figures, unit), -choice[0]))
-    else panic("the total is even, so another outcome has a share")
+    else evened(shares, 0, 1)
 }
 
 // Moves this many units from the sides to another outcome, and gives each side half of the rest.

@@ -38,12 +38,30 @@ test "the first figure is favored in a tie between equal sides too" {
   expect whole_points([125, 135, 0, 0, 125, 125, 245, 245]) == [13, 13, 0, 0, 13, 13, 24, 24]
 }
 
-// Shares out 100 by these weights, in steps of `grain` millionths. What they leave goes to `rest`,
-// or to its pair if the sides are to be equal.
+test "a little that's unresolved gets a unit, from the figure that was rounded up the most" {
+  expect whole_points([1, 0, 107, 0, 506, 386, 0, 0]) == [1, 0, 11, 0, 50, 38, 0, 0]
+  expect shorten([2, 0, 0, 0, 99_999_998, 0, 0, 0], 0) == [1_000_000, 0, 0, 0, 99_000_000, 0, 0, 0]
+}
+
+test "what's unresolved doesn't give its only unit to equal sides" {
+  expect whole_points([10, 0, 0, 0, 248, 248, 247, 247]) == [2, 0, 0, 0, 25, 25, 24, 24]
+}
+
+test "a figure is over 1 off only if equal sides leave no other way" {
+  expect whole_points([2, 0, 0, 0, 499, 499, 0, 0]) == [2, 0, 0, 0, 49, 49, 0, 0]
+  expect whole_points([1, 1, 0, 0, 499, 499, 0, 0]) == [1, 1, 0, 0, 49, 49, 0, 0]
+}
+
+// Shares out 100 by these weights, in steps of `grain` millionths.
 fn figures_of(weights: [u8; 8], rest: Int, grain: Int, is_even: Bool) -> Figures {
   total = weights.sum(weight => Int(weight)) + 1
   var figures = [0; 8]
   for at, weight in weights { figures[at] = 100_000_000 / grain * weight / total * grain }
+  completed(figures, rest, is_even)
+}
+
+// What the figures leave goes to `rest`, or to its pair if the sides are to be equal.
+fn completed(take figures: Figures, rest: Int, is_even: Bool) -> Figures {
   if is_even {
     for pair in [4, 6] {
       figures[pair] = min(figures[pair], figures[pair + 1])
@@ -63,11 +81,11 @@ fn figures_of(weights: [u8; 8], rest: Int, grain: Int, is_even: Bool) -> Figures
   figures
 }
 
-fn is_allowed(short: Figures, figures: Figures, unit: Int) -> Bool {
-  if short.sum() != 100_000_000 { return false }
+fn is_allowed(short: Figures, figures: Figures, unit: Int, leeway: Int) -> Bool {
+  if short.sum() != 100_000_000 or (figures[0] > 0 and short[0] == 0) { return false }
   for at, figure in figures {
     if short[at] < 0 or short[at] % unit != 0 { return false }
-    if (short[at] - figure).abs() > unit or (figure == 0 and short[at] != 0) { return false }
+    if (short[at] - figure).abs() > leeway or (figure == 0 and short[at] != 0) { return false }
   }
 
   if figures[4] != figures[5] or figures[6] != figures[7] { return true }
@@ -80,20 +98,35 @@ fn distance(short: Figures, figures: Figures) -> Int {
   total
 }
 
-// Tries each figure's nearest, and the one on either side of that, in every combination.
-fn least_distance(figures: Figures, unit: Int) -> Int {
-  var least = Int.max_value()
-  for combination in 0..3.pow(8) {
-    var short = figures, digits = combination
-    for edit figure in short {
-      figure = ((figure + unit / 2) / unit + digits % 3 - 1) * unit
-      digits /= 3
+// Tries every combination of the figures that are at most `leeway` off. It's none if none will do.
+fn least_distance(figures: Figures, unit: Int, leeway: Int) -> Int? {
+  var candidates: List<Figures> = [figures]
+  for at, figure in figures {
+    if figure == 0 { continue }
+    var longer = List<Figures>()
+    for candidate in candidates {
+      for share in (figure - leeway).ceil_div(unit)..=(figure + leeway) / unit {
+        var next = candidate
+        next[at] = share * unit
+        longer.push(next)
+      }
     }
 
-    if is_allowed(short, figures, unit) { least = min(least, distance(short, figures)) }
+    candidates = longer
   }
 
-  least
+  candidates
+    .filter(short => is_allowed(short, figures, unit, leeway))
+    .map(short => distance(short, figures))
+    .min()
+}
+
+fn expect_the_nearest(figures: Figures, places: Places) {
+  unit = 10.pow(6 - places)
+  leeway = if least_distance(figures, unit, unit) is none { 2 * unit - 1 } else { unit }
+  short = shorten(figures, places)
+  expect is_allowed(short, figures, unit, leeway)
+  expect least_distance(figures, unit, leeway) == distance(short, figures)
 }
 
 type Index = Int where 0 <= it < 8
@@ -115,8 +148,32 @@ test "no figures that keep the rules are nearer" (
 ) {
   set_time_limit(120s)
   unit = 10.pow(6 - places)
-  figures = figures_of(weights, rest, max(unit / grain.parts, 1), is_even)
-  short = shorten(figures, places)
-  expect is_allowed(short, figures, unit)
-  expect distance(short, figures) == least_distance(figures, unit)
+  expect_the_nearest(figures_of(weights, rest, max(unit / grain.parts, 1), is_even), places)
+}
+
+// A sliver is at most 1 in the last place, which weights seldom give.
+type Amount = impossible | sliver(u8) | ample(u8)
+
+test "nor are any nearer when some outcomes are barely possible" (
+  amounts: [Amount; 8],
+  rest: Index,
+  grain: Grain,
+  is_even: Bool,
+  places: Places,
+) {
+  set_time_limit(120s)
+  unit = 10.pow(6 - places)
+  step = max(unit / grain.parts, 1)
+  var figures = [0; 8]
+  for at, amount in amounts {
+    millionths = match amount {
+      :impossible => 0
+      :sliver(size) => max(unit * size / 255, step)
+      :ample(size) => 49_000 * Int(size)
+    }
+
+    figures[at] = millionths / step * step
+  }
+
+  expect_the_nearest(completed(figures, rest, is_even), places)
 }

@@ -1,6 +1,6 @@
 import ./battle { Ground, Kind, Side }
 import ./chances { Points }
-import ./samples { chance_of, large_battle, small_battle }
+import ./samples { chance_of, large_battle, leeway, small_battle }
 import ./tally { Outcome }
 
 const duel = """
@@ -656,12 +656,14 @@ test "fewer places change only the chances, which stay close and total exactly 1
 
   (before, after) = (json.parse(full), json.parse(short))
   unit = 10.pow(6 - places)
+  chances = json.decode_strict<Answer>(full).chances
   var total = 0
   for member in after.at("chances").entries() {
     shown = member.value.decimal(0, 100_000_000, places: 6)
     figure = before.at("chances").at(member.name).decimal(0, 100_000_000, places: 6)
     expect (member.value.json().cut('.').1?.size else 0) == places
-    expect (shown - figure).abs() <= unit and (figure > 0 or shown == 0)
+    outcome = Outcome.from_name(member.name) else panic("a chance is named for its outcome")
+    expect (shown - figure).abs() <= leeway(chances, outcome, unit) and (figure > 0 or shown == 0)
     total += shown
   }
 
