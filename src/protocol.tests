@@ -708,3 +708,26 @@ test "a reply shows something unresolved just when its full figures do" (draw: D
     expect (short.unresolved > 0) == (full.unresolved > 0)
   }
 }
+
+test "a battle that can be lost doesn't look certain" {
+  three_orcs = `"count":3,"hit_on":4`
+  question = orcs_question(three_orcs, lone_orc)
+  expect written_chances(question, 0) == "99 0 0 0 0 1 0 0"
+  expect written_chances(orcs_question(lone_orc, three_orcs), 0) == "0 99 0 0 0 1 0 0"
+  expect written_chances(question, 1) == "99.4 0.3 0.0 0.0 0.0 0.3 0.0 0.0"
+}
+
+const nine_orcs = `"count":9,"hit_on":4`
+
+test "only a chance that would reach a target of 100 is written 100" {
+  expect written_chances(orcs_question(nine_orcs, lone_dummy, one_round), 0) == "99 0 0 0 0 0 1 0"
+  expect written_chances(orcs_question(`"count":6,"hit_on":4`, lone_orc), 0) == "100 0 0 0 0 0 0 0"
+}
+
+test "a stalemate that either side could break doesn't look certain, and the sides stay equal" {
+  turtle = `"count":1,"hit_on":100,"armor":99`
+  question = orcs_question(turtle, turtle, `,"rules":{"die":100,"max_rounds":1}`)
+  expect written_chances(question, 6)
+    == "0.009999 0.009999 0.000000 0.000000 0.000000 0.000000 99.980002 0.000000"
+  expect written_chances(question, 0) == "1 1 0 0 0 0 98 0"
+}
