@@ -170,6 +170,10 @@ pub fn Chances.shortened(self, places: Places) -> Chances {
   claim never panics
   claim are_shortened(result.figures(), @figures(), places)
   claim (result.unresolved > 0) == (@unresolved > 0)
+  claim every at in 0..8 {
+    result.figures()[at] < 100_000_000 or @figures()[at] >= 99_999_950
+  }
+
   claim if places == 6 { result == self }
   claim if self == @swapped() { result == result.swapped() }
 

@@ -731,3 +731,14 @@ test "a stalemate that either side could break doesn't look certain, and the sid
     == "0.009999 0.009999 0.000000 0.000000 0.000000 0.000000 99.980002 0.000000"
   expect written_chances(question, 0) == "1 1 0 0 0 0 98 0"
 }
+
+test "a reply shows no chance below 99.99995 as 100" (draw: Draw) {
+  set_time_limit(120s)
+  full = json.decode_strict<Answer>(reply(draw.text())).chances
+  for places in 0..6 {
+    short = json.decode_strict<Answer>(reply(with_places(draw.text(), places))).chances
+    for outcome in Outcome.all {
+      expect chance_of(short, outcome) < 100 or chance_of(full, outcome) >= 99.99995
+    }
+  }
+}
