@@ -17,6 +17,7 @@
 10. On an idle server, even the slowest question gets an answer, and not `busy`, whatever its weapons.
 11. A shortened chance is less than 2, in its last place, from its full figure. One that's 0 stays 0.
 12. A question without `places` gets the same reply as with `places` 6.
+13. No chance below 99.99995 in full is written 100, at any `places`.
 
 ## Other rules that a user would notice
 - `work_limit` may be 1 to 100,000,000, and is 100,000,000 if the question doesn't give it.
@@ -44,9 +45,9 @@
 - If several numbers of losses are equally likely, the smallest is reported.
 - A full figure may be off by up to 0.000003, so that the total is exact and equal sides stay equal.
 - `places` may be 0 to 6. Each chance is shortened to its nearest figure, unless that would break rule
-  1, 2 or 4. Then the chances are the nearest that keep those, by the sum of their squared errors, with
-  none more than 1 off in its last place unless nothing else will do. Even an exact one can move, so
-  equal sides' 37.5 and 37.5 beside a 25 are written 37, 37 and 26.
+  1, 2, 4 or 13. Then the chances are the nearest that keep those, by the sum of their squared errors,
+  with none more than 1 off in its last place unless nothing else will do. Even an exact one can
+  move, so equal sides' 37.5 and 37.5 beside a 25 are written 37, 37 and 26.
 - Sides whose victories and retreats are both equal in full stay equal when they're shortened. Any other
   two equal chances may end up 1 apart in their last place.
 - `reinforce.chance` is shortened by itself, from its four places, so it needn't be the sum of the

@@ -191,6 +191,10 @@ fn Chances.shortened_as_given(self, places: Places) -> Chances {
   claim never panics
   claim are_shortened(result.figures(), @figures(), places)
   claim (result.unresolved > 0) == (@unresolved > 0)
+  claim every at in 0..8 {
+    result.figures()[at] < 100_000_000 or @figures()[at] >= 99_999_950
+  }
+
   claim if self == @swapped() { result == result.swapped() }
 
   short = shorten(@figures(), places)

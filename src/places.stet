@@ -20,7 +20,10 @@ pub table last_place(places: Places) -> Int {
 // what's unresolved. Then come the two sides' victories, and their retreats.
 pub type Figures = [Int; 8]
 
-// The same, counted in units of the last place.
+// The least figure that may be written 100. It's the least that reaches a target of 100.
+const near_certainty = 99_999_950
+
+// Figures, counted in units of the last place.
 type Shares = [Int; 8]
 
 // The shares total 100, and each is at most `error` millionths from its figure.
@@ -34,9 +37,13 @@ spec fn are_near(shares: Shares, figures: Figures, unit: Int, error: Int) -> Boo
 }
 
 // Equal sides take an even number of units, so if only one other outcome is possible, it has to as
-// well. Then a little that's unresolved can't be 0 or 1.
+// well. Then a little that's unresolved can't be 0 or 1, and what's short of certain can't be 99 or
+// 100.
 spec fn is_cornered(figures: Figures, at: Int, unit: Int) -> Bool {
-  sides_are_equal(figures) and at == 0 and figures[0] == figures[..4].sum() and figures[0] < unit
+  sides_are_equal(figures)
+    and 0 <= at < 4
+    and figures[at] == figures[..4].sum()
+    and ((at == 0 and figures[at] < unit) or 100_000_000 - unit < figures[at] < 99_999_950)
 }
 
 // Each is at most 1 off in its last place, or less than 2 where nothing else will do.
@@ -59,6 +66,7 @@ pub fn shorten(figures: Figures, places: Places) -> Figures {
   claim result.sum() == 100_000_000
   claim result.all(figure => figure >= 0) and are_shortened(result, figures, places)
   claim if figures[0] > 0 { result[0] > 0 }
+  claim every at in 0..8 { result[at] < 100_000_000 or figures[at] >= 99_999_950 }
   claim if sides_are_equal(figures) { sides_are_equal(result) }
 
   unit = last_place(places)
@@ -81,13 +89,15 @@ fn in_millionths(shares: Shares, unit: Int) -> Figures {
   figures
 }
 
-// Whether this share for one of the figures would make an unfinished battle look finished.
-fn misleads(share: Int, figures: Figures, at: Int) -> Bool {
-  at == 0 and share == 0 and figures[at] > 0
+// Whether this share for one of the figures would make an unfinished battle look finished, or an
+// outcome that's in doubt look certain.
+fn misleads(share: Int, figures: Figures, at: Int, unit: Int) -> Bool {
+  if share == 0 { return at == 0 and figures[at] > 0 }
+  share * unit == 100_000_000 and figures[at] < near_certainty
 }
 
-spec fn are_honest(shares: Shares, figures: Figures) -> Bool {
-  every at in 0..8 { not misleads(shares[at], figures, at) }
+spec fn are_honest(shares: Shares, figures: Figures, unit: Int) -> Bool {
+  every at in 0..8 { not misleads(shares[at], figures, at, unit) }
 }
 
 // If a share would mislead, moves the one unit that mends it and leaves the figures nearest.
@@ -96,17 +106,20 @@ fn corrected(take shares: Shares, figures: Figures, unit: Int) -> Shares {
   proved require are_near(shares, figures, unit, unit - 1)
 
   claim never panics
-  claim are_near(result, figures, unit, unit - 1) and are_honest(result, figures)
+  claim are_near(result, figures, unit, unit - 1) and are_honest(result, figures, unit)
   claim result.sum() == (old shares).sum()
-
-  if not misleads(shares[0], figures, 0) { return shares }
 
   // The earlier of two that were rounded alike is favored.
   errors = List.filled_by(8, at => (shares[at] * unit - figures[at], at))
   (_, highest) = errors.max() else never
-  prove shares[highest] * unit > figures[highest]
-  shares[highest] -= 1
-  shares[0] += 1
+  (_, lowest) = errors.min() else never
+  is_hidden = shares[0] == 0 and misleads(0, figures, 0, unit)
+  if is_hidden or misleads(shares[highest], figures, highest, unit) {
+    prove shares[highest] * unit > figures[highest] and shares[lowest] * unit < figures[lowest]
+    shares[highest] -= 1
+    shares[if is_hidden { 0 } else { lowest }] += 1
+  }
+
   shares
 }
 
@@ -120,11 +133,11 @@ fn sides_are_equal(figures: Figures) -> Bool {
 fn nearest_with_equal_sides(shares: Shares, figures: Figures, unit: Int) -> Shares {
   proved require 1 <= unit <= 1_000_000, sides_are_equal(figures)
   proved require are_near(shares, figures, unit, unit - 1), shares.sum() % 2 == 0
-  proved require are_honest(shares, figures)
+  proved require are_honest(shares, figures, unit)
 
   claim never panics
   claim are_near(result, figures, unit, 2 * unit - 1) and sides_are_equal(result)
-  claim are_honest(result, figures)
+  claim are_honest(result, figures, unit)
   claim every at in 0..8 {
     (result[at] * unit - figures[at]).abs() <= unit or is_cornered(figures, at, unit)
   }
@@ -136,23 +149,35 @@ fn nearest_with_equal_sides(shares: Shares, figures: Figures, unit: Int) -> Shar
     invariant every choice in choices {
       are_near(choice, figures, unit, unit)
         and sides_are_equal(choice)
-        and are_honest(choice, figures)
+        and are_honest(choice, figures, unit)
     }
 
     invariant choices.size <= 2 * other
     invariant choices.size > 0 or every done in 0..other {
-      figures[done] == 0 or (done == 0 and shares[done] == 1 and figures[done] < unit)
+      figures[done] == 0
+        or (done == 0 and shares[done] == 1 and figures[done] < unit)
+        or ((shares[done] + 1) * unit == 100_000_000
+          and shares[done] * unit < figures[done] < near_certainty)
     }
 
     if figures[other] == 0 { continue }
-    if shares[other] * unit <= figures[other] { choices.push(evened(shares, other, 1)) }
-    if shares[other] * unit >= figures[other] and not misleads(shares[other] - 1, figures, other) {
+    share = shares[other]
+    if share * unit <= figures[other] and not misleads(share + 1, figures, other, unit) {
+      choices.push(evened(shares, other, 1))
+    }
+
+    if share * unit >= figures[other] and not misleads(share - 1, figures, other, unit) {
       choices.push(evened(shares, other, -1))
     }
   }
 
-  choices.min_by(choice => (squared_error(choice, figures, unit), -choice[0]))
-    else evened(shares, 0, 1)
+  choices.min_by(choice => (squared_error(choice, figures, unit), -choice[0])) else {
+    lone = shares[..4].find_where(share => share > 0)
+      else panic("the total is even, so another outcome has a share")
+    prove shares[4..].sum() * unit >= unit
+    prove every at in 0..4 { at == lone or figures[at] == 0 }
+    evened(shares, lone, if shares[lone] == 1 { 1 } else { -1 })
+  }
 }
 
 // Moves this many units from the sides to another outcome, and gives each side half of the rest.

@@ -47,9 +47,23 @@ test "what's unresolved doesn't give its only unit to equal sides" {
   expect whole_points([10, 0, 0, 0, 248, 248, 247, 247]) == [2, 0, 0, 0, 25, 25, 24, 24]
 }
 
+test "what can't be 100 gives a unit to the figure that was rounded down the most" {
+  expect whole_points([0, 1, 0, 0, 996, 0, 3, 0]) == [0, 0, 0, 0, 99, 0, 1, 0]
+  expect whole_points([0, 996, 0, 0, 3, 1, 0, 0]) == [0, 99, 0, 0, 1, 0, 0, 0]
+}
+
+test "99.99995 is the least that's written 100" {
+  places = each(0..=4)
+  unit = last_place(places)
+  expect shorten([0, 25, 25, 0, 99_999_950, 0, 0, 0], places)[4] == 100_000_000
+  expect shorten([0, 25, 26, 0, 99_999_949, 0, 0, 0], places)[4] == 100_000_000 - unit
+}
+
 test "a figure is over 1 off only if equal sides leave no other way" {
   expect whole_points([2, 0, 0, 0, 499, 499, 0, 0]) == [2, 0, 0, 0, 49, 49, 0, 0]
   expect whole_points([1, 1, 0, 0, 499, 499, 0, 0]) == [1, 1, 0, 0, 49, 49, 0, 0]
+  expect whole_points([0, 994, 0, 0, 1, 1, 2, 2]) == [0, 98, 0, 0, 0, 0, 1, 1]
+  expect whole_points([0, 993, 1, 0, 3, 3, 0, 0]) == [0, 99, 1, 0, 0, 0, 0, 0]
 }
 
 // Shares out 100 by these weights, in steps of `grain` millionths.
@@ -84,6 +98,7 @@ fn completed(take figures: Figures, rest: Int, is_even: Bool) -> Figures {
 fn is_allowed(short: Figures, figures: Figures, unit: Int, leeway: Int) -> Bool {
   if short.sum() != 100_000_000 or (figures[0] > 0 and short[0] == 0) { return false }
   for at, figure in figures {
+    if short[at] == 100_000_000 and figure < 99_999_950 { return false }
     if short[at] < 0 or short[at] % unit != 0 { return false }
     if (short[at] - figure).abs() > leeway or (figure == 0 and short[at] != 0) { return false }
   }

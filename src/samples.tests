@@ -137,10 +137,12 @@ pub fn chance_of(chances: Chances, outcome: Outcome) -> Percent {
 }
 
 // How many millionths a chance may move, if a 1 in its last place is worth `unit`. Equal sides take
-// an even number of units, so a lone other outcome can't have 1.
+// an even number of units, so a lone other outcome can't have 1, or all but 1.
 pub fn leeway(full: Chances, outcome: Outcome, unit: Int) -> Int {
   chance = chance_of(full, outcome).units
   others = full.both_retreat + full.both_destroyed + full.stalemate + full.unresolved
   is_lone = full == full.swapped() and chance == others.units
-  if is_lone and outcome == :unresolved and chance < unit { 2 * unit - 1 } else { unit }
+  is_at_an_end =
+    (outcome == :unresolved and chance < unit) or 100_000_000 - unit < chance < 99_999_950
+  if is_lone and is_at_an_end { 2 * unit - 1 } else { unit }
 }
