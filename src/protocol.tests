@@ -623,9 +623,9 @@ test "a target is compared with four places, however many are shown" {
   // Two orcs beat one 90.4762% of the time.
   search = `"reinforce":{"side":"attacker","unit":"orc","max_added":1,"target":`
   expect duel_with(search + `90.4},"places":0`).reinforce
-    == Reinforcement { status: :reached, added: 1, chance: 90 }
+    == Reinforcement { status: :reached, added: 1, chance: 90.5 }
   expect duel_with(search + `90.5},"places":1`).reinforce
-    == Reinforcement { status: :out_of_reach, added: 1, chance: 90.5 }
+    == Reinforcement { status: :out_of_reach, added: 1, chance: 90.4 }
 }
 
 test "bad places are told what's wrong, and where" {
@@ -741,4 +741,48 @@ test "a reply shows no chance below 99.99995 as 100" (draw: Draw) {
       expect chance_of(short, outcome) < 100 or chance_of(full, outcome) >= 99.99995
     }
   }
+}
+
+fn more_orcs_for(target: Str) -> Text {
+  `,"reinforce":{"side":"attacker","unit":"orc","target":` + target + "}"
+}
+
+// A search's status, the number added and its chance, just as they're written.
+fn written_search(question: Str, places: Int) -> Text {
+  document = json.parse(reply(with_places(question, places)))
+  found = document.at("reinforce")
+  status = found.at("status").json().trim_chars("\"")
+  "{status} {found.at("added").json()} {found.at("chance").json()}"
+}
+
+test "a search's chance isn't rounded up to a target that it missed" {
+  (target, places, expected) = each(
+    (`94,"max_added":4`, 0, "out_of_reach 4 93"),
+    (`94,"max_added":4`, 1, "out_of_reach 4 93.8"),
+    (`100,"max_added":9`, 0, "out_of_reach 9 99"),
+  )
+  question = orcs_question(`"count":0,"hit_on":4`, lone_dummy, one_round + more_orcs_for(target))
+  expect written_search(question, places) == expected
+}
+
+test "a search's chance has as many places as its target needs" {
+  (target, places, expected) = each(
+    ("90", 0, "reached 1 90"),
+    ("75.0", 0, "reached 1 90"),
+    ("90.4", 0, "reached 1 90.5"),
+    ("90.40", 0, "reached 1 90.5"),
+    ("90.4001", 0, "reached 1 90.4762"),
+    ("90", 2, "reached 1 90.48"),
+    ("90.4", 2, "reached 1 90.48"),
+    ("90.40", 2, "reached 1 90.48"),
+    ("99.9", 0, "reached 3 99.9"),
+    ("100", 0, "reached 5 100"),
+  )
+  expect written_search(orcs_question(lone_orc, lone_orc, more_orcs_for(target)), places)
+    == expected
+}
+
+test "a search's chance isn't rounded up to 100" {
+  question = orcs_question(nine_orcs, lone_dummy, one_round + more_orcs_for("99"))
+  expect written_search(question, 0) == "reached 0 99"
 }
