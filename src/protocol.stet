@@ -160,6 +160,15 @@ fn answer(question: Question) -> Answer {
       and reports(result, Odds.of(question.battle(), question.work_limit), question.places)
   }
 
+  // The chance that's shown agrees with the status, and is 100 only if it would reach that target.
+  claim if succeeds and question.reinforce is some(request) {
+    result.reinforce is some(told)
+      and (told.chance >= request.target) == (told.status == :reached)
+      and reinforce.search(question.battle(), request, question.work_limit) returns found
+      and (told.chance < 100
+        or reinforce.own_chance(found.odds.chances, request.side) >= 99_999_950)
+  }
+
   request = question.reinforce
     else return report(question, none, Odds.of(question.battle(), question.work_limit))
   found = reinforce.search(question.battle(), request, question.work_limit)

@@ -786,3 +786,23 @@ test "a search's chance isn't rounded up to 100" {
   question = orcs_question(nine_orcs, lone_dummy, one_round + more_orcs_for("99"))
   expect written_search(question, 0) == "reached 0 99"
 }
+
+// A drawn target is seldom close to the chance, so these are the chance itself, rounded either way.
+test "a search's written chance meets its target just when that's reached" (seed: u32, side: Side) {
+  set_time_limit(120s)
+  battle = small_battle(seed)
+  request = reinforce.Request { side, unit: "kind 0", target: 0, max_added: 0 }
+  chance = reinforce.search(battle, request, 5000).chance
+  for target_places in 0..=4 {
+    for is_above in [false, true] {
+      target = chance.round(target_places, if is_above { :ceiling } else { :floor }) else never
+      question = question_text(battle, 5000, reinforce.Request { ..request, target })
+      for places in 0..=6 {
+        told = json.decode_strict<Answer>(reply(with_places(question, places))).reinforce
+          else panic("it's a search")
+        expect (told.chance >= target) == (told.status == :reached)
+        expect (told.chance == 100) == (chance == 100)
+      }
+    }
+  }
+}
