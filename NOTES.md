@@ -17,7 +17,8 @@
 10. On an idle server, even the slowest question gets an answer, and not `busy`, whatever its weapons.
 11. A shortened chance is less than 2, in its last place, from its full figure. One that's 0 stays 0.
 12. A question without `places` gets the same reply as with `places` 6.
-13. No chance below 99.99995 in full is written 100, at any `places`.
+13. No chance below 99.99995 in full is written 100, at any `places`. That includes a search's.
+14. The `reinforce.chance` that's written meets the target just when the status is `reached`.
 
 ## Other rules that a user would notice
 - `work_limit` may be 1 to 100,000,000, and is 100,000,000 if the question doesn't give it.
@@ -50,8 +51,6 @@
   move, so equal sides' 37.5 and 37.5 beside a 25 are written 37, 37 and 26.
 - Sides whose victories and retreats are both equal in full stay equal when they're shortened. Any other
   two equal chances may end up 1 apart in their last place.
-- `reinforce.chance` is shortened by itself, from its four places, so it needn't be the sum of the
-  victory and the retreat that are shown.
 - A misspelled or unknown member is refused, and never ignored.
 - A whole number can't be written with a point, so a `count` of 3.0 is refused.
 - A refusal has no `id` if the datagram isn't valid JSON, or repeats a member.

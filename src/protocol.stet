@@ -43,15 +43,19 @@ data Reinforcement is Json { status: reinforce.Status, added: Int, chance: reinf
 data Answer is Json { id: Int?, reinforce: Reinforcement?, chances: Chances, losses: BothLosses }
 
 // A Decimal is always written with all of its places, so a shortened answer is put together here.
-fn Answer.written_to(self, places: Places) -> Text {
-  claim if places == 6 { result == json.encode(self) }
+fn Answer.written_for(self, question: Question) -> Text {
+  proved require (@reinforce is none) == (question.reinforce is none)
 
+  claim if question.places == 6 { result == json.encode(self) }
+
+  places = question.places
   if places == full_places { return json.encode(self) }
 
   var reply = json.object()
   if @id is some(id) { reply = reply.int("id", id) }
   if @reinforce is some(told) {
-    kept = min(places, reinforce.target_places)
+    request = question.reinforce else never
+    kept = reinforce.chance_places(request.target, places)
     members = json.object()
       .text("status", told.status.name)
       .int("added", told.added)
@@ -88,13 +92,13 @@ pub fn reply_to(datagram: [u8]) -> Text? uses nothing {
   // A question that has an answer is sent that answer, and nothing else.
   claim if json.decode_strict<Question>(datagram) returns question {
     if answer(question) returns answered {
-      answered.written_to(question.places).size > max_amplification * datagram.size
-        or result == answered.written_to(question.places)
+      answered.written_for(question).size > max_amplification * datagram.size
+        or result == answered.written_for(question)
     }
   }
 
   respond(datagram, question => {
-    answer(question).written_to(question.places) catch reinforce.UnclearUnit {} {
+    answer(question).written_for(question) catch reinforce.UnclearUnit {} {
       message = `"reinforce.unit": must name exactly one of that side's kinds of unit`
       refuse(question.id, :bad_question, message)
     }
@@ -150,7 +154,7 @@ fn answer(question: Question) -> Answer {
         and reports(result, found.odds, question.places)
         and result.reinforce is some(told)
         and (told.status, told.added) == (found.status, found.added)
-        and told.chance == reinforce.shortened(found.chance, question.places)
+        and told.chance == reinforce.shortened(found.chance, request.target, question.places)
     } else {
       reinforce.search(question.battle(), request, question.work_limit) fails
     }
@@ -172,7 +176,7 @@ fn answer(question: Question) -> Answer {
   request = question.reinforce
     else return report(question, none, Odds.of(question.battle(), question.work_limit))
   found = reinforce.search(question.battle(), request, question.work_limit)
-  chance = reinforce.shortened(found.chance, question.places)
+  chance = reinforce.shortened(found.chance, request.target, question.places)
   report(question, Reinforcement { status: found.status, added: found.added, chance }, found.odds)
 }
 

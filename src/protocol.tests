@@ -1,3 +1,4 @@
+import decimal
 import ./battle { Ground, Kind, Side }
 import ./chances { Points }
 import ./samples { chance_of, large_battle, leeway, small_battle }
@@ -646,6 +647,23 @@ fn outline(reply: Str) -> Text {
   letters.utf8_lossy() + (losses else panic("an answer has losses"))
 }
 
+// README.md's rule for a search's chance.
+fn expect_shortened_chance(
+  written: Str,
+  chance: reinforce.Target,
+  target: reinforce.Target,
+  places: Places,
+) {
+  needed = "{target}".without_trailing_zeros().cut('.').1?.size else 0
+  kept = max(min(places, 4), needed)
+  var expected = chance.round(kept, :half_even) else never
+  if (expected >= target and chance < target) or (expected == 100 and chance != 100) {
+    expected -= reinforce.Target.units(10.pow(4 - kept))
+  }
+
+  expect written == decimal.text(expected.units / 10.pow(4 - kept), kept)
+}
+
 test "fewer places change only the chances, which stay close and total exactly 100" (
   draw: Draw,
   places: Places,
@@ -671,7 +689,8 @@ test "fewer places change only the chances, which stay close and total exactly 1
   if json.decode_strict<Answer>(full).reinforce is some(found) {
     told = json.decode_strict<Answer>(short).reinforce else panic("the outlines are the same")
     expect told.added == found.added
-    expect 2 * 100 * (told.chance - found.chance).units.abs() <= unit
+    target = draw.wish?.target else panic("it's a search")
+    expect_shortened_chance(after.at("reinforce").at("chance").json(), found.chance, target, places)
   }
 }
 
@@ -798,10 +817,12 @@ test "a search's written chance meets its target just when that's reached" (seed
       target = chance.round(target_places, if is_above { :ceiling } else { :floor }) else never
       question = question_text(battle, 5000, reinforce.Request { ..request, target })
       for places in 0..=6 {
-        told = json.decode_strict<Answer>(reply(with_places(question, places))).reinforce
-          else panic("it's a search")
+        text = reply(with_places(question, places))
+        told = json.decode_strict<Answer>(text).reinforce else panic("it's a search")
         expect (told.chance >= target) == (told.status == :reached)
         expect (told.chance == 100) == (chance == 100)
+        written = json.parse(text).at("reinforce").at("chance").json()
+        expect_shortened_chance(written, chance, target, places)
       }
     }
   }

@@ -12,7 +12,7 @@ part proofs/reinforce
 // It has fewer places than the chances that are added up for it, so that their rounding can't make
 // 1/3 + 1/6 miss a target of 50.
 pub type Target = Decimal(4)
-pub const target_places = 4
+const target_places = 4
 pub type TargetPercent = Target where 0 <= it <= 100
 
 pub data Request is Json {
@@ -74,15 +74,44 @@ fn rounded(chance: Points) -> Target {
   Target.from_decimal(chance, :half_even) else panic("a percentage is small")
 }
 
+// How many places a search's chance is shown with: those asked for, up to the four that it has, or
+// more if the target needs them.
+pub fn chance_places(target: TargetPercent, places: Places) -> Places {
+  claim never panics
+  claim terminates
+  claim min(places, 4) <= result <= 4 and 100 * target.units % last_place(result) == 0
+  claim result == min(places, 4) or 100 * target.units % last_place(result - 1) != 0
+
+  for kept in places..target_places {
+    if 100 * target.units % last_place(kept) == 0 { return kept }
+  }
+
+  target_places
+}
+
 // This is only for showing a chance. The search compares a target with all four places.
-pub fn shortened(chance: Target, places: Places) -> Target {
+pub fn shortened(chance: Target, target: TargetPercent, places: Places) -> Target {
   proved require 0 <= chance <= 100
 
   claim never panics
-  claim 100 * result.units % last_place(places) == 0
-  claim 2 * (100 * result.units - 100 * chance.units).abs() <= last_place(places)
+  claim 0 <= result <= 100
+  claim (result >= target) == (chance >= target) and (result == 100) == (chance == 100)
 
-  chance.round(places, :half_even) else panic("a percentage is small")
+  // It's the nearest, unless the figure above is the target or 100. Then it's the one below.
+  spec unit = last_place(chance_places(target, places))
+  claim 100 * result.units % unit == 0
+  claim 2 * (100 * result.units - 100 * chance.units).abs() <= unit
+    or (result < chance
+      and (100 * result.units + unit == 100 * target.units
+        or 100 * result.units + unit == 100_000_000))
+
+  kept = chance_places(target, places)
+  nearest = chance.round(kept, :half_even) else panic("a percentage is small")
+  if chance < target <= nearest or chance < 100 <= nearest {
+    chance.round(kept, :floor) else panic("a percentage is small")
+  } else {
+    nearest
+  }
 }
 
 // Whether the target would be missed even if all that's unresolved went the side's way.
