@@ -827,3 +827,37 @@ test "a search's written chance meets its target just when that's reached" (seed
     }
   }
 }
+
+fn storm_the_wall(count: Int, target: Str) -> Text {
+  stats = `,"hit_on":6,"armor":5`
+  orcs_question("\"count\":{count}{stats}", `"count":70` + stats, more_orcs_for(target))
+}
+
+test "a search that runs out of work says so only in its status" {
+  set_time_limit(120s)
+  stopped = json.decode_strict<Answer>(reply(storm_the_wall(1, "75")))
+  expect stopped.reinforce is some(Reinforcement { status: :unresolved, added: 68, .. })
+  expect stopped.chances.unresolved == 0
+}
+
+test "that search is carried on by moving what it added into the count" {
+  set_time_limit(120s)
+  expect written_search(storm_the_wall(1 + 68, "75"), 6) == "reached 6 76.7939"
+  expect written_search(storm_the_wall(1 + 68, `75,"max_added":5`), 6)
+    .starts_with("out_of_reach 5 ")
+}
+
+test "carrying on doesn't help if the last try is in doubt, and a higher work limit does" {
+  hurried = more_orcs_for("80") + `,"work_limit":10`
+  expect written_search(orcs_question(lone_orc, lone_orc, hurried), 6) == "unresolved 1 75.0000"
+  two_orcs = `"count":2,"hit_on":4`
+  expect written_search(orcs_question(two_orcs, lone_orc, hurried), 6) == "unresolved 0 75.0000"
+  expect written_search(orcs_question(two_orcs, lone_orc, more_orcs_for("80")), 6)
+    == "reached 0 90.4762"
+}
+
+test "under a very low work limit, a first try that falls short can use up the whole search" {
+  question = orcs_question(lone_orc, lone_orc, more_orcs_for("80") + `,"work_limit":1`)
+  expect written_search(question, 6) == "unresolved 0 25.0000"
+  expect written_chances(question, 0) == "25 25 0 0 0 25 0 25"
+}
