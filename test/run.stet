@@ -100,8 +100,20 @@ fn check_hardest_questions(port: net.Port) {
   }
 }
 
-// The slowest search that's known. Its rounds are so small that each step costs the most.
+// The slowest search that's known, whose time README.md gives.
 fn slowest_search(more: Str = "") -> Text {
+  shooters = `{"name":"s","count":3,"hit_on":51,"dice":10,"critical":{"on":76,"damage":7}}`
+  wall = `{"name":"w","count":1,"hit_on":1,"dice":0,"health":`
+  recruits = `{"name":"a","count":0,"hit_on":1,"dice":0}`
+  flee = `"flee":{"at_losses":0,"morale":99}`
+  attacker = "\{\"units\":[{shooters},{wall}60},{recruits}],{flee}}"
+  defender = "\{\"units\":[{shooters},{wall}70}]}"
+  search = `"rules":{"die":100},"reinforce":{"side":"attacker","unit":"a","target":100}`
+  "\{\"attacker\":{attacker},\"defender\":{defender},{search}{more}}"
+}
+
+// A search that's slow because its rounds are so small that each step costs a lot.
+fn smallest_rounds_search(more: Str = "") -> Text {
   turtle = `"count":1,"hit_on":100,"armor":99`
   search = `,"rules":{"die":100},"reinforce":{"side":"attacker","unit":"orc","target":100}`
   question(turtle + `,"dice":0`, turtle, search + more)
@@ -125,21 +137,25 @@ fn heaviest_weapons_search(more: Str = "") -> Text {
 fn check_slowest_searches(port: net.Port) {
   socket = connect(port)
   asked_at = Clock.monotonic()
-  quick = ask(socket, slowest_search(quick_limit))
+  quick = ask(socket, smallest_rounds_search(quick_limit))
   if not quick.contains(`"status":"unresolved","added":13,`) { panic("the search gave {quick}") }
   is_slow_build = (Clock.monotonic() - asked_at) * 5 > 7s
   armed = ask(socket, heaviest_weapons_search(quick_limit))
   if not armed.contains(`"status":"unresolved","added":56,`) { panic("the search gave {armed}") }
+  slowest = ask(socket, slowest_search(quick_limit))
+  if not slowest.contains(`"status":"unresolved","added":9,`) { panic("the search gave {slowest}") }
   if is_slow_build {
     Log.line("skipped the slowest searches at the default limit, since this build is too slow")
     return
   }
 
-  for (search, added) in [(slowest_search(), 24), (heaviest_weapons_search(), 90)] {
+  for (search, expected) in [
+    (slowest_search(), `"added":25,"chance":8.0141}`),
+    (smallest_rounds_search(), `"added":24,`),
+    (heaviest_weapons_search(), `"added":90,`),
+  ] {
     full = ask(socket, search)
-    if not full.contains("\"status\":\"unresolved\",\"added\":{added},") {
-      panic("the search gave {full}")
-    }
+    if not full.contains(`"status":"unresolved",` + expected) { panic("the search gave {full}") }
   }
 }
 
@@ -235,12 +251,12 @@ fn check_bystander(port: net.Port, flood: Flood) {
   }
 }
 
-// One machine gives every core the slowest search. Another's duel doesn't wait for one to end.
+// One machine gives every core a very slow search. Another's duel doesn't wait for one to end.
 fn check_duel_beside_slowest_searches(port: net.Port) {
   var sockets = List<net.Socket>(), reply = List<u8>()
   for _ in 0..cores.count() {
     socket = socket_on(0)
-    sent = Udp.send(socket, "127.0.0.1", port, slowest_search())
+    sent = Udp.send(socket, "127.0.0.1", port, smallest_rounds_search())
     if sent is not :sent { panic("the search wasn't sent") }
     sockets.push(socket)
   }
