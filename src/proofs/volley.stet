@@ -91,6 +91,8 @@ proof fn one_blow_kills_at_most_one(force: Force, rank: Int, wounds: Int, damage
 
   prove wounds + damage <= force.units[rank].count * force.units[rank].health
   prove force.dead_of_kind(rank, start + damage) <= force.dead_of_kind(rank, start) + 1
+
+  // No other kind loses a unit, so the totals differ by that one at most.
   prove every kind in 0..force.units.size {
     kind == rank or force.dead_of_kind(kind, start + damage) == force.dead_of_kind(kind, start)
   }
