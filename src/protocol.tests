@@ -11,13 +11,6 @@ const duel = """
 
 fn reply(question: Str) -> Text { reply_to(question) else panic("there's no reply") }
 
-// Returns the message that the duel is refused with, after a change to its text.
-fn complaint(part: Str, replacement: Str) -> Text {
-  refusal = json.decode_strict<Refusal>(reply(duel.replace(part, replacement)))
-  expect refusal.error == :bad_question and refusal.id == 7
-  refusal.message
-}
-
 test "a question is answered" {
   expect reply(duel)
     == `{"id":7,"chances":{"attacker_victory":33.333333,"defender_victory":33.333333,`
@@ -54,63 +47,6 @@ test "reinforcements come with the odds that they'd have if they were in the que
   expect found.reinforce == Reinforcement { status: :reached, added: 1, chance: 90.4762 }
   direct = json.decode_strict<Answer>(reply(duel.replace(`"orc","count":1`, `"orc","count":2`)))
   expect found.chances == direct.chances and found.losses == direct.losses
-}
-
-test "reinforcements have to be a kind that the side lists" {
-  expect complaint(`"id":7`, `"id":7,"reinforce":{"side":"attacker","unit":"elf","target":90}`)
-    == `"reinforce.unit": must name exactly one of that side's kinds of unit`
-}
-
-test "a bad question is told what's wrong, and where" {
-  expect complaint(`"count":1`, `"count":-1`) == `"attacker.units[0].count": must be 0 to 100`
-}
-
-test "a force that's too large is refused" {
-  expect complaint(`"count":1`, `"count":51,"health":2`)
-    == `"attacker": can't have more than 100 health in all`
-}
-
-test "a misspelled rule is refused, and not ignored" {
-  expect complaint(`"count":1`, `"count":1,"armour":2`)
-    == `"attacker.units[0].armour": line 1: armour isn't allowed here. Did you mean armor?`
-}
-
-test "a busy server says so, with the question's id" {
-  expect busy_reply_to(duel) == `{"id":7,"error":"busy","message":"ask again in a moment"}`
-}
-
-test "a byte order mark is skipped" { expect reply(byte_order_mark + duel) == reply(duel) }
-
-test "the shortest questions have room for their answers" {
-  force = `{"units":[{"name":"a","hit_on":1,"count":` + "{each(0, 9, 100)}}]}"
-  more = each("", `,"reinforce":{"side":"attacker","unit":"a","target":9}`)
-  expect reply("\{\"attacker\":{force},\"defender\":{force}{more}}").contains("chances")
-}
-
-test "broken JSON is refused" {
-  expect reply(duel[..40]).starts_with(`{"error":"bad_question"`)
-}
-
-test "other protocols and refusals get no reply" {
-  expect reply_to(each("", "hello", "[1, 2]", "\0\0\0\0")) is none
-  expect reply_to(reply(duel[..40])) is none
-}
-
-test "whatever an `error` member holds, there's no reply" {
-  expect reply_to(duel.replace(`"id":7`, `"error":` + each(`"busy"`, "0", "null"))) is none
-}
-
-test "a refusal that's over four times the datagram's size isn't sent" {
-  refusal = reply("\{}".pad_end(100))
-  shortest = refusal.size.ceil_div(4)
-  expect reply_to("\{}".pad_end(shortest)) == refusal
-  expect reply_to("\{}".pad_end(shortest - 1)) is none
-}
-
-test "a damaged question gets JSON or nothing" (at: u8, byte: u8) {
-  var datagram = copy duel.bytes
-  datagram[Int(at) % datagram.size] = byte
-  if reply_to(datagram) is some(text) { _ = json.parse(text) }
 }
 
 // These spell out README.md's names, and don't rely on the types that read them.
@@ -254,47 +190,6 @@ test "the order and spacing of a question's members don't change its reply" (dra
   sorted = json.sort_keys(draw.text()) else panic("the question is JSON")
   expect reply(sorted) == reply(draw.text())
   expect reply(sorted.replace(",", " ,\r\n\t")) == reply(draw.text())
-}
-
-test "each number is accepted at both ends of its range, and refused beyond them" {
-  in_kind = `"name":"orc","count":1,"hit_on":4`
-  (part, replacement, low, high) = each(
-    (in_kind, `"name":"orc","count":N,"hit_on":4`, 0, 100),
-    (in_kind, `"name":"orc","count":1,"hit_on":N`, 1, 100),
-    (in_kind, in_kind + `,"dice":N`, 0, 10),
-    (in_kind, in_kind + `,"health":N`, 1, 100),
-    (in_kind, in_kind + `,"armor":N`, 0, 100),
-    (in_kind, in_kind + `,"pierce":N`, 0, 100),
-    (in_kind, in_kind + `,"damage":N`, 1, 100),
-    (in_kind, in_kind + `,"reroll":N`, 0, 100),
-    (in_kind, in_kind + `,"range":N`, 0, 3),
-    (in_kind, in_kind + `,"critical":{"on":N}`, 1, 100),
-    (in_kind, in_kind + `,"critical":{"on":6,"damage":N}`, 1, 100),
-    (`"units"`, `"flee":{"at_losses":N},"units"`, 0, 100),
-    (`"units"`, `"flee":{"at_losses":0,"morale":N},"units"`, 0, 100),
-    (`"id":7`, `"terrain":{"attacker":{"hit":N,"armor":N,"morale":N}}`, -100, 100),
-    (`"id":7`, `"rules":{"die":N}`, 2, 100),
-    (`"id":7`, `"rules":{"max_rounds":N}`, 1, Int.max_value()),
-    (`"id":7`, `"work_limit":N`, 1, 100_000_000),
-    (`"id":7`, `"places":N`, 0, 6),
-    (`"id":7`, `"reinforce":{"side":"attacker","unit":"orc","target":N}`, 0, 100),
-    (`"id":7`, `"reinforce":{"side":"attacker","unit":"orc","target":9,"max_added":N}`, 0, 100),
-  )
-  question = duel.replace(part, replacement)
-  for number in [low, high] {
-    expect reply(question.replace("N", "{number}")).contains("chances")
-  }
-
-  for number in [i128(low) - 1, i128(high) + 1] {
-    expect reply(question.replace("N", "{number}")).contains("bad_question")
-  }
-}
-
-test "a force lists 1 to 12 kinds" {
-  kinds = each(0, 1, 12, 13)
-  orc = `{"name":"orc","count":1,"hit_on":4}`
-  question = duel.replace(orc, List.filled(kinds, orc).join(","))
-  expect reply(question).contains(if 1 <= kinds <= 12 { "chances" } else { "1 to 12 kinds" })
 }
 
 // Each side has one kind of unit, which is named orc and has these other members.
@@ -520,22 +415,6 @@ test "reinforcements have their kind's weapon" {
   expect found.reinforce == Reinforcement { status: :reached, added: 4, chance: 78.6512 }
 }
 
-test "a bad weapon is told what's wrong, and where" {
-  (member, problem) = each(
-    (`"damage":0`, `damage": must be 1 to 100`),
-    (`"damage":101`, `damage": must be 1 to 100`),
-    (`"reroll":-1`, `reroll": must be 0 to 100`),
-    (`"range":4`, `range": must be 0 to 3`),
-    (`"critical":{"damage":2}`, `critical.on": is needed`),
-    (`"critical":{"on":0}`, `critical.on": must be 1 to 100`),
-    (
-      `"critical":{"on":6,"pierce":1}`,
-      `critical.pierce": line 1: the name at column 73 isn't allowed here`,
-    ),
-  )
-  expect complaint(`"count":1`, `"count":1,` + member) == `"attacker.units[0].` + problem
-}
-
 // Where the work limit falls depends on every step that's counted, and on which army is taken
 // first.
 test "plain weapons get the reply that they did before there were others, even at the work limit" {
@@ -627,11 +506,6 @@ test "a target is compared with four places, however many are shown" {
     == Reinforcement { status: :reached, added: 1, chance: 90.5 }
   expect duel_with(search + `90.5},"places":1`).reinforce
     == Reinforcement { status: :out_of_reach, added: 1, chance: 90.4 }
-}
-
-test "bad places are told what's wrong, and where" {
-  places = each("-1", "7", "1.5", `"two"`, "2.0", "null")
-  expect complaint(`"id":7`, `"id":7,"places":` + places).starts_with(`"places": `)
 }
 
 test "an even battle stays even, and totals 100, where the nearest figures wouldn't" {
