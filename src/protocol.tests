@@ -11,35 +11,9 @@ const duel = """
 
 fn reply(question: Str) -> Text { reply_to(question) else panic("there's no reply") }
 
-test "a question is answered" {
-  expect reply(duel)
-    == `{"id":7,"chances":{"attacker_victory":33.333333,"defender_victory":33.333333,`
-      + `"attacker_retreat":0.000000,"defender_retreat":0.000000,"both_retreat":0.000000,`
-      + `"both_destroyed":33.333334,"stalemate":0.000000,"unresolved":0.000000},`
-      + `"losses":{"attacker":{"average":0.67,"most_likely":1,"by_kind":[0.67]},`
-      + `"defender":{"average":0.67,"most_likely":1,"by_kind":[0.67]}}}`
-}
-
 // Returns the answer to the duel with more members.
 fn duel_with(members: Str) -> Answer {
   json.decode_strict<Answer>(reply(duel.replace(`"id":7`, members)))
-}
-
-test "each side gets its own terrain" {
-  expect duel_with(`"terrain":{"attacker":{"hit":-3}}`).chances.defender_victory == 100
-  expect duel_with(`"terrain":{"defender":{"armor":6}}`).chances.defender_victory == 100
-}
-
-test "each side is told its own losses" {
-  losses = duel_with(`"terrain":{"attacker":{"hit":-3}}`).losses
-  expect losses.attacker.average == 1 and losses.defender.average == 0
-}
-
-test "the last round makes a stalemate, and the work limit doesn't" {
-  stalled = duel_with(`"rules":{"max_rounds":1}`).chances
-  expect stalled.stalemate == 25 and stalled.unresolved == 0
-  cut_short = duel_with(`"work_limit":1`).chances
-  expect cut_short.stalemate == 0 and cut_short.unresolved == 25
 }
 
 test "reinforcements come with the odds that they'd have if they were in the question" {
@@ -197,53 +171,6 @@ fn orcs_question(attacker: Str, defender: Str, more: Str = "") -> Text {
   force = `{"units":[{"name":"orc",STATS}]}`
   (attacking, defending) = (force.replace("STATS", attacker), force.replace("STATS", defender))
   "\{\"attacker\":{attacking},\"defender\":{defending}{more}}"
-}
-
-fn even_battle(side: Str, more: Str = "") -> Answer {
-  json.decode_strict<Answer>(reply(orcs_question(side, side, more)))
-}
-
-const hundred_orcs = `"count":100,"hit_on":4,"armor":3`
-
-test "100 against 100 is fought to its end, at a default work limit of 100,000,000" {
-  set_time_limit(120s)
-  answered = even_battle(hundred_orcs)
-  chances = answered.chances
-  expect chances.attacker_victory == 49.980575 and chances.defender_victory == 49.980575
-  expect chances.both_destroyed == 0.03885 and chances.unresolved == 0
-  expect even_battle(hundred_orcs, `,"work_limit":100000000`) == answered
-  expect reply(orcs_question(hundred_orcs, hundred_orcs, `,"work_limit":100000001`))
-    .contains(`"error":"bad_question"`)
-}
-
-test "a work limit of 20,000,000 leaves most of that battle unresolved" {
-  set_time_limit(120s)
-  chances = even_battle(hundred_orcs, `,"work_limit":20000000`).chances
-  expect chances.attacker_victory == 1.702786 and chances.defender_victory == 1.702786
-  expect chances.unresolved == 96.594428
-}
-
-test "a duel between two bosses is fought to its end" {
-  set_time_limit(120s)
-  Answer { chances, losses, .. } = even_battle(`"count":1,"health":100,"hit_on":5,"armor":4`)
-  expect chances.attacker_victory == 49.833146 and chances.defender_victory == 49.833146
-  expect chances.both_destroyed == 0.333708 and chances.unresolved == 0
-  expect losses.attacker.average == 0.5 and losses.defender.average == 0.5
-}
-
-test "ten tough units against ten are fought to the end" {
-  set_time_limit(120s)
-  chances = even_battle(`"count":10,"health":10,"hit_on":5,"armor":5`).chances
-  expect chances.attacker_victory == 49.98675 and chances.defender_victory == 49.98675
-  expect chances.both_destroyed == 0.0265 and chances.unresolved == 0
-}
-
-test "a battle that outlasts the most work is unresolved, and shows its losses so far" {
-  set_time_limit(120s)
-  glacier = `"count":1,"health":100,"hit_on":100,"armor":99`
-  Answer { chances, losses, .. } = even_battle(glacier, `,"rules":{"die":100}`)
-  expect chances.unresolved == 100
-  expect losses.attacker.average == 0 and losses.defender.average == 0
 }
 
 test "it takes 73 more soldiers to beat 70 three times in four" {
@@ -413,23 +340,6 @@ test "all of the weapons work together" {
 test "reinforcements have their kind's weapon" {
   found = storm_the_ogres(`,"reinforce":{"side":"attacker","unit":"archer","target":75}`)
   expect found.reinforce == Reinforcement { status: :reached, added: 4, chance: 78.6512 }
-}
-
-// Where the work limit falls depends on every step that's counted, and on which army is taken
-// first.
-test "plain weapons get the reply that they did before there were others, even at the work limit" {
-  defaults = each("", `,"damage":1,"reroll":0,"critical":null,"range":0`)
-  question = orcs_question(
-    `"count":9,"hit_on":5,"dice":2` + defaults,
-    `"count":12,"hit_on":3,"armor":1`,
-    `,"work_limit":5000`,
-  )
-  expect reply(question)
-    == `{"chances":{"attacker_victory":0.524429,"defender_victory":95.642339,`
-      + `"attacker_retreat":0.000000,"defender_retreat":0.000000,"both_retreat":0.000000,`
-      + `"both_destroyed":0.193702,"stalemate":0.000000,"unresolved":3.639530},`
-      + `"losses":{"attacker":{"average":8.94,"most_likely":9,"by_kind":[8.94]},`
-      + `"defender":{"average":5.69,"most_likely":5,"by_kind":[5.69]}}}`
 }
 
 fn with_places(question: Str, places: Int) -> Text { "\{\"places\":{places},{question[1..]}" }

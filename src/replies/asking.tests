@@ -38,6 +38,13 @@ pub fn more_orcs_for(target: Str, max_added: Int? = none) -> Text {
   listed([`"side":"attacker","unit":"orc","target":` + target, number("max_added", max_added)])
 }
 
+pub const one_round = `"max_rounds":1`
+
+// Each side has one kind of unit, with these members.
+pub fn even_battle(members: Str) -> Query {
+  Query { attacker: [unit(members)], defender: [unit(members)] }
+}
+
 // The names differ, so the server doesn't treat these armies as identical.
 pub const duel = Query { id: 7, defender: [unit(name: "elf")] }
 
