@@ -1,6 +1,5 @@
 import decimal
 import ./battle { Ground, Kind, Side }
-import ./chances { Points }
 import ./samples { chance_of, large_battle, leeway, small_battle }
 import ./tally { Outcome }
 
@@ -190,157 +189,7 @@ test "a target of 100 is reached by a force that can still lose" {
   expect found.chances.attacker_victory < 100
 }
 
-// A kind has a count of 1 and hits on 4, unless these members say otherwise.
-fn unit(members: Str = "", name: Str = "orc") -> Text {
-  var all: List<Text> = ["\"name\":\"{name}\""]
-  if not members.contains(`"count"`) { all.push(`"count":1`) }
-  if not members.contains(`"hit_on"`) { all.push(`"hit_on":4`) }
-  if not members.is_empty() { all.push(members) }
-  "\{{all.join(",")}}"
-}
-
-fn force_of(units: [Text], more: Str = "") -> Text { "\{\"units\":[{units.join(",")}]{more}}" }
-
-fn answer_to(attacker: Str, defender: Str, more: Str = "") -> Answer {
-  json.decode_strict<Answer>(reply("\{\"attacker\":{attacker},\"defender\":{defender}{more}}"))
-}
-
-// An outcome that isn't listed has to be impossible.
-fn expect_chances(answered: Answer, expected: [(Outcome, Points)]) {
-  for outcome in Outcome.all {
-    chance = chance_of(answered.chances, outcome)
-    if expected.first_where(listed => listed.0 == outcome) is some((_, points)) {
-      expect is_near(chance, points)
-    } else {
-      expect chance == 0
-    }
-  }
-}
-
-const dummy = unit(`"dice":0`)
-const cannon = unit(`"hit_on":1,"damage":3`)
 const one_round = `,"rules":{"max_rounds":1}`
-
-test "a cannon kills one unit with each shot" {
-  answered = answer_to(force_of([cannon]), force_of([unit(`"count":3,"dice":0`)]), one_round)
-  expect_chances(answered, [(:stalemate, 100)])
-  expect answered.losses.defender.average == 1
-}
-
-test "the order of a force decides how much damage is wasted" {
-  musket = unit(`"hit_on":1`)
-  targets = force_of([unit(`"dice":0,"health":3`), dummy])
-  expect_chances(answer_to(force_of([musket, cannon]), targets, one_round), [
-    (:attacker_victory, 100),
-  ])
-  wasteful = answer_to(force_of([cannon, musket]), targets, one_round)
-  expect_chances(wasteful, [(:stalemate, 100)])
-  expect wasteful.losses.defender.by_kind == [1, 0]
-}
-
-// The chance that an attacker with this weapon wins, where all the rest is a stalemate.
-fn victory_over(target: Text, weapon: Str, more: Str) -> Points {
-  chances = answer_to(force_of([unit(weapon)]), force_of([target]), more).chances
-  expect chances.attacker_victory + chances.stalemate == 100
-  chances.attacker_victory
-}
-
-fn is_near(chance: Points, expected: Points) -> Bool { (chance.units - expected.units).abs() <= 3 }
-
-fn with_hit_bonus(bonus: Int) -> Text { ",\"terrain\":\{\"attacker\":\{\"hit\":{bonus}}}" }
-
-test "low misses are rolled once more" {
-  expect is_near(victory_over(dummy, `"reroll":1`, one_round), 58.333333)
-  expect victory_over(dummy, `"reroll":6`, one_round) == 75
-  expect is_near(victory_over(dummy, `"reroll":6`, one_round + with_hit_bonus(-1)), 55.555556)
-}
-
-const keen_blade = `"critical":{"on":6,"damage":2}`
-const knight_dummy = unit(`"dice":0,"health":2,"armor":6`)
-
-test "a critical hit goes by the number that a die shows, on its first roll or its second" {
-  more = one_round + with_hit_bonus(1)
-  expect is_near(victory_over(knight_dummy, keen_blade, more), 16.666667)
-  expect is_near(victory_over(knight_dummy, keen_blade + `,"reroll":6`, more), 22.222222)
-}
-
-test "a battle that only a critical hit could end is a stalemate only if that die would miss" {
-  expect victory_over(knight_dummy, keen_blade, "") == 100
-  expect victory_over(knight_dummy, keen_blade, with_hit_bonus(-3)) == 0
-}
-
-test "an archer gets a shot in before round 1, which doesn't count toward max_rounds" {
-  (archer, swordsman) = (force_of([unit(`"range":1`)]), force_of([unit()]))
-  expect_chances(answer_to(archer, swordsman), [
-    (:attacker_victory, 66.666667),
-    (:defender_victory, 16.666667),
-    (:both_destroyed, 16.666667),
-  ])
-  expect_chances(answer_to(archer, swordsman, one_round), [
-    (:attacker_victory, 62.5),
-    (:defender_victory, 12.5),
-    (:both_destroyed, 12.5),
-    (:stalemate, 12.5),
-  ])
-}
-
-test "no stalemate is called during the approach" {
-  answered = answer_to(force_of([unit(`"range":1`)]), force_of([unit(`"armor":6`)]))
-  expect_chances(answered, [(:defender_victory, 100)])
-}
-
-test "first strike applies during the approach" {
-  answered = answer_to(
-    force_of([unit(`"range":2`)]),
-    force_of([unit(`"range":1`)]),
-    `,"rules":{"first_strike":"defender"}`,
-  )
-  expect_chances(answered, [(:attacker_victory, 66.666667), (:defender_victory, 33.333333)])
-}
-
-test "a side may flee during the approach, and its losses count" {
-  timid = force_of([unit(`"count":4,"dice":0`)], `,"flee":{"at_losses":25,"morale":3}`)
-  answered = answer_to(force_of([unit(`"hit_on":1,"range":2`)]), timid, one_round)
-  expect_chances(answered, [(:defender_retreat, 87.5), (:stalemate, 12.5)])
-  expect answered.losses.defender.average == 1.75
-}
-
-test "a kind with no units doesn't lengthen the approach, and one with no dice does" {
-  timid = force_of([dummy], `,"flee":{"at_losses":0,"morale":3}`)
-  absent = answer_to(force_of([dummy, unit(`"count":0,"range":3`)]), timid, one_round)
-  expect_chances(absent, [(:defender_retreat, 50), (:stalemate, 50)])
-  unarmed = answer_to(force_of([unit(`"dice":0,"range":3`)]), timid, one_round)
-  expect_chances(unarmed, [(:defender_retreat, 93.75), (:stalemate, 6.25)])
-}
-
-fn storm_the_ogres(more: Str = "") -> Answer {
-  spearmen = unit(`"count":6,"armor":2,"reroll":1`, "spearman")
-  archers = unit(`"count":4,"range":2,` + keen_blade, "archer")
-  ogres = unit(`"count":4,"hit_on":3,"dice":2,"health":4,"armor":2,"damage":2`, "ogre")
-  ballista = unit(`"hit_on":5,"health":2,"damage":3,"pierce":2,"range":3`, "ballista")
-  answer_to(
-    force_of([spearmen, archers], `,"flee":{"at_losses":50,"morale":3}`),
-    force_of([ogres, ballista]),
-    `,"terrain":{"defender":{"armor":1}}` + more,
-  )
-}
-
-test "all of the weapons work together" {
-  answered = storm_the_ogres()
-  expect_chances(answered, [
-    (:attacker_victory, 8.903858),
-    (:defender_victory, 32.160697),
-    (:attacker_retreat, 58.850258),
-    (:both_destroyed, 0.085186),
-  ])
-  expect answered.losses.attacker.by_kind == [5.69, 1.84]
-  expect answered.losses.defender.by_kind == [2.11, 0.09]
-}
-
-test "reinforcements have their kind's weapon" {
-  found = storm_the_ogres(`,"reinforce":{"side":"attacker","unit":"archer","target":75}`)
-  expect found.reinforce == Reinforcement { status: :reached, added: 4, chance: 78.6512 }
-}
 
 fn with_places(question: Str, places: Int) -> Text { "\{\"places\":{places},{question[1..]}" }
 

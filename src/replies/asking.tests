@@ -38,6 +38,7 @@ pub fn more_orcs_for(target: Str, max_added: Int? = none) -> Text {
   listed([`"side":"attacker","unit":"orc","target":` + target, number("max_added", max_added)])
 }
 
+pub const dummy = unit(`"dice":0`)
 pub const one_round = `"max_rounds":1`
 
 // Each side has one kind of unit, with these members.
