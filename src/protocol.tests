@@ -15,13 +15,6 @@ fn duel_with(members: Str) -> Answer {
   json.decode_strict<Answer>(reply(duel.replace(`"id":7`, members)))
 }
 
-test "reinforcements come with the odds that they'd have if they were in the question" {
-  found = duel_with(`"reinforce":{"side":"attacker","unit":"orc","target":90}`)
-  expect found.reinforce == Reinforcement { status: :reached, added: 1, chance: 90.4762 }
-  direct = json.decode_strict<Answer>(reply(duel.replace(`"orc","count":1`, `"orc","count":2`)))
-  expect found.chances == direct.chances and found.losses == direct.losses
-}
-
 // These spell out README.md's names, and don't rely on the types that read them.
 fn kind_text(kind: Kind) -> Text {
   var critical = ""
@@ -170,23 +163,6 @@ fn orcs_question(attacker: Str, defender: Str, more: Str = "") -> Text {
   force = `{"units":[{"name":"orc",STATS}]}`
   (attacking, defending) = (force.replace("STATS", attacker), force.replace("STATS", defender))
   "\{\"attacker\":{attacking},\"defender\":{defending}{more}}"
-}
-
-test "it takes 73 more soldiers to beat 70 three times in four" {
-  set_time_limit(120s)
-  question = orcs_question(
-    `"count":1,"hit_on":4,"armor":3`,
-    `"count":70,"hit_on":4,"armor":3`,
-    `,"reinforce":{"side":"attacker","unit":"orc","target":75}`,
-  )
-  expect json.decode_strict<Answer>(reply(question)).reinforce
-    == Reinforcement { status: :reached, added: 73, chance: 75.5636 }
-}
-
-test "a target of 100 is reached by a force that can still lose" {
-  found = duel_with(`"reinforce":{"side":"attacker","unit":"orc","target":100}`)
-  expect found.reinforce == Reinforcement { status: :reached, added: 5, chance: 100 }
-  expect found.chances.attacker_victory < 100
 }
 
 const one_round = `,"rules":{"max_rounds":1}`
@@ -459,38 +435,4 @@ test "a search's written chance meets its target just when that's reached" (seed
       }
     }
   }
-}
-
-fn storm_the_wall(count: Int, target: Str) -> Text {
-  stats = `,"hit_on":6,"armor":5`
-  orcs_question("\"count\":{count}{stats}", `"count":70` + stats, more_orcs_for(target))
-}
-
-test "a search that runs out of work says so only in its status" {
-  set_time_limit(120s)
-  stopped = json.decode_strict<Answer>(reply(storm_the_wall(1, "75")))
-  expect stopped.reinforce is some(Reinforcement { status: :unresolved, added: 68, .. })
-  expect stopped.chances.unresolved == 0
-}
-
-test "that search is carried on by moving what it added into the count" {
-  set_time_limit(120s)
-  expect written_search(storm_the_wall(1 + 68, "75"), 6) == "reached 6 76.7939"
-  expect written_search(storm_the_wall(1 + 68, `75,"max_added":5`), 6)
-    .starts_with("out_of_reach 5 ")
-}
-
-test "carrying on doesn't help if the last try is in doubt, and a higher work limit does" {
-  hurried = more_orcs_for("80") + `,"work_limit":10`
-  expect written_search(orcs_question(lone_orc, lone_orc, hurried), 6) == "unresolved 1 75.0000"
-  two_orcs = `"count":2,"hit_on":4`
-  expect written_search(orcs_question(two_orcs, lone_orc, hurried), 6) == "unresolved 0 75.0000"
-  expect written_search(orcs_question(two_orcs, lone_orc, more_orcs_for("80")), 6)
-    == "reached 0 90.4762"
-}
-
-test "under a very low work limit, a first try that falls short can use up the whole search" {
-  question = orcs_question(lone_orc, lone_orc, more_orcs_for("80") + `,"work_limit":1`)
-  expect written_search(question, 6) == "unresolved 0 25.0000"
-  expect written_chances(question, 0) == "25 25 0 0 0 25 0 25"
 }

@@ -98,3 +98,16 @@ pub fn Query.complaint(self) -> Text {
   expect refusal.error == "bad_question" and refusal.id == @id
   refusal.message
 }
+
+// The eight chances in their order, just as they're written at this many places.
+pub fn Query.written_chances(self, places: Int) -> Text {
+  document = json.parse(Query { ..self, places }.reply())
+  document.at("chances").entries().map(member => member.value.json()).join(" ")
+}
+
+// A search's status, the number added and its chance, just as they're written.
+pub fn Query.written_search(self, places: Int) -> Text {
+  document = json.parse(Query { ..self, places }.reply())
+  found = document.at("reinforce")
+  "{found.at("status").text()} {found.at("added").json()} {found.at("chance").json()}"
+}
