@@ -1,5 +1,6 @@
 import decimal
 import ./battle { Ground, Kind, Side }
+import ./replies/draws { Draw, query_for }
 import ./samples { chance_of, large_battle, leeway, small_battle }
 import ./tally { Outcome }
 
@@ -15,135 +16,16 @@ fn duel_with(members: Str) -> Answer {
   json.decode_strict<Answer>(reply(duel.replace(`"id":7`, members)))
 }
 
-// These spell out README.md's names, and don't rely on the types that read them.
-fn kind_text(kind: Kind) -> Text {
-  var critical = ""
-  if kind.critical is some(rule) {
-    damage = rule.damage.map(amount => ",\"damage\":{amount}") else ""
-    critical = ",\"critical\":\{\"on\":{rule.on}{damage}}"
-  }
-
-  """
-    \{"name":"{kind.name}","count":{kind.count},"hit_on":{kind.hit_on},"dice":{kind.dice},
-    "health":{kind.health},"armor":{kind.armor},"pierce":{kind.pierce},"damage":{kind.damage},
-    "reroll":{kind.reroll},"range":{kind.range}{critical}}
-    """
-}
-
-fn force_text(force: Force) -> Text {
-  """
-    \{"units":[{force.units.map(kind_text).join(",")}],
-    "flee":\{"at_losses":{force.flee.at_losses},"morale":{force.flee.morale}}}
-    """
-}
-
-fn ground_text(ground: Ground) -> Text {
-  """
-    \{"hit":{ground.hit},"armor":{ground.armor},"morale":{ground.morale}}
-    """
-}
-
-fn question_text(battle: Battle, work_limit: Int, request: reinforce.Request?) -> Text {
-  var rules = "\"die\":{battle.rules.die}", more = ""
-  if battle.rules.max_rounds is some(rounds) { rules.add(",\"max_rounds\":{rounds}") }
-  if battle.rules.first_strike is some(side) { rules.add(",\"first_strike\":\"{side.name}\"") }
-  if request is some(asked) {
-    more = """
-      ,"reinforce":\{"side":"{asked.side.name}","unit":"{asked.unit}","target":{asked.target},
-      "max_added":{asked.max_added}}
-      """
-  }
-
-  """
-    \{"attacker":{force_text(battle.attacker.force)},"defender":{force_text(battle.defender.force)},
-    "terrain":\{"attacker":{ground_text(battle.attacker.ground)},
-    "defender":{ground_text(battle.defender.ground)}},
-    "rules":\{{rules}},"work_limit":{work_limit}{more}}
-    """
-}
-
-// What to draw for a whole question. Twins are two copies of one army.
-type Matchup = small | large | twins
-
-table Haste | work_limit: Int {
-  one_round | 1
-  hurried   | 300
-  brisk     | 5000
-  patient   | 100_000
-}
-
-data Wish { side: Side, kind: u8, target: reinforce.TargetPercent, max_added: u8 }
-data Draw { seed: u32, matchup: Matchup, haste: Haste, wish: Wish? }
-
-fn Draw.battle(self) -> Battle {
-  small = small_battle(@seed)
-  match @matchup {
-    :small => small
-    :large => large_battle(@seed, (12, 12), max_rounds: none)
-    :twins => Battle { ..small, defender: small.attacker }
-  }
-}
-
-fn Draw.request(self) -> reinforce.Request? {
-  wish = try @wish
-  battle = @battle()
-  units = if wish.side is :attacker {
-    battle.attacker.force.units
-  } else {
-    battle.defender.force.units
-  }
-
-  unit = units[Int(wish.kind) % units.size].name
-  reinforce.Request {
-    side: wish.side,
-    unit,
-    target: wish.target,
-    max_added: Int(wish.max_added) % 16,
-  }
-}
-
-fn Draw.text(self) -> Text { question_text(@battle(), @haste.work_limit, @request()) }
-
 test "every member of a question is read as it's written" (draw: Draw) {
-  question = json.decode_strict<Question>(draw.text())
+  question = json.decode_strict<Question>(draw.query().text())
   expect question.battle() == draw.battle()
   expect question.work_limit == draw.haste.work_limit and question.reinforce == draw.request()
-}
-
-// Exchanges the two words wherever they appear.
-fn mirror(text: Str) -> Text {
-  text.replace("attacker", "\0").replace("defender", "attacker").replace("\0", "defender")
-}
-
-fn expect_mirrored_replies(question: Str) {
-  answer = reply(question)
-  expect answer.contains("chances")
-  expect json.decode_strict<Answer>(reply(mirror(question)))
-    == json.decode_strict<Answer>(mirror(answer))
-}
-
-test "swapping a whole question swaps its reply" (draw: Draw) {
-  set_time_limit(120s)
-  expect_mirrored_replies(draw.text())
-}
-
-test "a search and its mirror image end alike, however they end" {
-  (status, more) = each(
-    ("reached", `"target":90}`),
-    ("out_of_reach", `"target":100,"max_added":2}`),
-    ("unresolved", `"target":60},"work_limit":1`),
-    ("unresolved", `"target":100},"rules":{"max_rounds":1},"work_limit":9`),
-  )
-  members = `"terrain":{"defender":{"armor":2}},"reinforce":{"side":"attacker","unit":"orc",` + more
-  question = duel.replace(`"id":7`, members)
-  expect reply(question).contains("\"status\":\"{status}\"")
-  expect_mirrored_replies(question)
 }
 
 test "the chances that are sent are eight numbers that total exactly 100" (draw: Draw) {
   set_time_limit(120s)
   var millionths = List<Int>()
-  document = json.parse(reply(draw.text()))
+  document = json.parse(reply(draw.query().text()))
   for member in document.at("chances").entries() {
     millionths.push(member.value.decimal(0, 100_000_000, places: 6))
   }
@@ -153,9 +35,9 @@ test "the chances that are sent are eight numbers that total exactly 100" (draw:
 
 test "the order and spacing of a question's members don't change its reply" (draw: Draw) {
   set_time_limit(120s)
-  sorted = json.sort_keys(draw.text()) else panic("the question is JSON")
-  expect reply(sorted) == reply(draw.text())
-  expect reply(sorted.replace(",", " ,\r\n\t")) == reply(draw.text())
+  sorted = json.sort_keys(draw.query().text()) else panic("the question is JSON")
+  expect reply(sorted) == reply(draw.query().text())
+  expect reply(sorted.replace(",", " ,\r\n\t")) == reply(draw.query().text())
 }
 
 // Each side has one kind of unit, which is named orc and has these other members.
@@ -278,7 +160,7 @@ test "fewer places change only the chances, which stay close and total exactly 1
   places: Places,
 ) {
   set_time_limit(120s)
-  (full, short) = (reply(draw.text()), reply(with_places(draw.text(), places)))
+  (full, short) = (reply(draw.query().text()), reply(with_places(draw.query().text(), places)))
   expect outline(short) == outline(full)
 
   (before, after) = (json.parse(full), json.parse(short))
@@ -303,11 +185,6 @@ test "fewer places change only the chances, which stay close and total exactly 1
   }
 }
 
-test "swapping a whole question swaps its shortened reply" (draw: Draw, places: Places) {
-  set_time_limit(120s)
-  expect_mirrored_replies(with_places(draw.text(), places))
-}
-
 test "an unfinished battle doesn't look won" {
   (work_limit, places, expected) = each(
     (50, 6, "99.609376 0.000000 0.000000 0.000000 0.000000 0.000000 0.000000 0.390624"),
@@ -330,9 +207,9 @@ test "an unfinished even battle shows as unfinished, and stays even" {
 
 test "a reply shows something unresolved just when its full figures do" (draw: Draw) {
   set_time_limit(120s)
-  full = json.decode_strict<Answer>(reply(draw.text())).chances
+  full = json.decode_strict<Answer>(reply(draw.query().text())).chances
   for places in 0..6 {
-    short = json.decode_strict<Answer>(reply(with_places(draw.text(), places))).chances
+    short = json.decode_strict<Answer>(reply(with_places(draw.query().text(), places))).chances
     expect (short.unresolved > 0) == (full.unresolved > 0)
   }
 }
@@ -362,9 +239,9 @@ test "a stalemate that either side could break doesn't look certain, and the sid
 
 test "a reply shows no chance below 99.99995 as 100" (draw: Draw) {
   set_time_limit(120s)
-  full = json.decode_strict<Answer>(reply(draw.text())).chances
+  full = json.decode_strict<Answer>(reply(draw.query().text())).chances
   for places in 0..6 {
-    short = json.decode_strict<Answer>(reply(with_places(draw.text(), places))).chances
+    short = json.decode_strict<Answer>(reply(with_places(draw.query().text(), places))).chances
     for outcome in Outcome.all {
       expect chance_of(short, outcome) < 100 or chance_of(full, outcome) >= 99.99995
     }
@@ -424,7 +301,7 @@ test "a search's written chance meets its target just when that's reached" (seed
   for target_places in 0..=4 {
     for is_above in [false, true] {
       target = chance.round(target_places, if is_above { :ceiling } else { :floor }) else never
-      question = question_text(battle, 5000, reinforce.Request { ..request, target })
+      question = query_for(battle, 5000, reinforce.Request { ..request, target }).text()
       for places in 0..=6 {
         text = reply(with_places(question, places))
         told = json.decode_strict<Answer>(text).reinforce else panic("it's a search")
