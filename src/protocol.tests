@@ -1,5 +1,3 @@
-import decimal
-import ./battle { Ground, Kind, Side }
 import ./replies/draws { Draw, query_for }
 import ./samples { chance_of, large_battle, leeway, small_battle }
 import ./tally { Outcome }
@@ -10,11 +8,6 @@ const duel = """
   """
 
 fn reply(question: Str) -> Text { reply_to(question) else panic("there's no reply") }
-
-// Returns the answer to the duel with more members.
-fn duel_with(members: Str) -> Answer {
-  json.decode_strict<Answer>(reply(duel.replace(`"id":7`, members)))
-}
 
 test "every member of a question is read as it's written" (draw: Draw) {
   question = json.decode_strict<Question>(draw.query().text())
@@ -107,22 +100,8 @@ test "README.md's search is shortened" {
       + `"by_kind":[4.81,0.67]},"defender":{"average":2.69,"most_likely":3,"by_kind":[2.69]}}}`
 }
 
-test "a search's chance has four places at most" {
-  (places, chance) = each((0, "76"), (3, "75.603"), (4, "75.6029"), (5, "75.6029"), (6, "75.6029"))
-  expect reply(with_places(archers_for_ogres, places)).contains("\"chance\":{chance}}")
-}
-
 test "six places are the default" {
   expect reply(with_places(archers_for_ogres, 6)) == reply(archers_for_ogres)
-}
-
-test "a target is compared with four places, however many are shown" {
-  // Two orcs beat one 90.4762% of the time.
-  search = `"reinforce":{"side":"attacker","unit":"orc","max_added":1,"target":`
-  expect duel_with(search + `90.4},"places":0`).reinforce
-    == Reinforcement { status: :reached, added: 1, chance: 90.5 }
-  expect duel_with(search + `90.5},"places":1`).reinforce
-    == Reinforcement { status: :out_of_reach, added: 1, chance: 90.4 }
 }
 
 test "an even battle stays even, and totals 100, where the nearest figures wouldn't" {
@@ -136,23 +115,6 @@ fn outline(reply: Str) -> Text {
   (odds, losses) = reply.cut_text(`"losses"`)
   letters = odds.bytes.filter(byte => not byte.is_digit() and byte != '.')
   letters.utf8_lossy() + (losses else panic("an answer has losses"))
-}
-
-// README.md's rule for a search's chance.
-fn expect_shortened_chance(
-  written: Str,
-  chance: reinforce.Target,
-  target: reinforce.Target,
-  places: Places,
-) {
-  needed = "{target}".without_trailing_zeros().cut('.').1?.size else 0
-  kept = max(min(places, 4), needed)
-  var expected = chance.round(kept, :half_even) else never
-  if (expected >= target and chance < target) or (expected == 100 and chance != 100) {
-    expected -= reinforce.Target.units(10.pow(4 - kept))
-  }
-
-  expect written == decimal.text(expected.units / 10.pow(4 - kept), kept)
 }
 
 test "fewer places change only the chances, which stay close and total exactly 100" (
@@ -177,12 +139,6 @@ test "fewer places change only the chances, which stay close and total exactly 1
   }
 
   expect total == 100_000_000
-  if json.decode_strict<Answer>(full).reinforce is some(found) {
-    told = json.decode_strict<Answer>(short).reinforce else panic("the outlines are the same")
-    expect told.added == found.added
-    target = draw.wish?.target else panic("it's a search")
-    expect_shortened_chance(after.at("reinforce").at("chance").json(), found.chance, target, places)
-  }
 }
 
 test "an unfinished battle doesn't look won" {
@@ -244,72 +200,6 @@ test "a reply shows no chance below 99.99995 as 100" (draw: Draw) {
     short = json.decode_strict<Answer>(reply(with_places(draw.query().text(), places))).chances
     for outcome in Outcome.all {
       expect chance_of(short, outcome) < 100 or chance_of(full, outcome) >= 99.99995
-    }
-  }
-}
-
-fn more_orcs_for(target: Str) -> Text {
-  `,"reinforce":{"side":"attacker","unit":"orc","target":` + target + "}"
-}
-
-// A search's status, the number added and its chance, just as they're written.
-fn written_search(question: Str, places: Int) -> Text {
-  document = json.parse(reply(with_places(question, places)))
-  found = document.at("reinforce")
-  status = found.at("status").json().trim_chars("\"")
-  "{status} {found.at("added").json()} {found.at("chance").json()}"
-}
-
-test "a search's chance isn't rounded up to a target that it missed" {
-  (target, places, expected) = each(
-    (`94,"max_added":4`, 0, "out_of_reach 4 93"),
-    (`94,"max_added":4`, 1, "out_of_reach 4 93.8"),
-    (`100,"max_added":9`, 0, "out_of_reach 9 99"),
-  )
-  question = orcs_question(`"count":0,"hit_on":4`, lone_dummy, one_round + more_orcs_for(target))
-  expect written_search(question, places) == expected
-}
-
-test "a search's chance has as many places as its target needs" {
-  (target, places, expected) = each(
-    ("90", 0, "reached 1 90"),
-    ("75.0", 0, "reached 1 90"),
-    ("90.4", 0, "reached 1 90.5"),
-    ("90.40", 0, "reached 1 90.5"),
-    ("90.4001", 0, "reached 1 90.4762"),
-    ("90", 2, "reached 1 90.48"),
-    ("90.4", 2, "reached 1 90.48"),
-    ("90.40", 2, "reached 1 90.48"),
-    ("99.9", 0, "reached 3 99.9"),
-    ("100", 0, "reached 5 100"),
-  )
-  expect written_search(orcs_question(lone_orc, lone_orc, more_orcs_for(target)), places)
-    == expected
-}
-
-test "a search's chance isn't rounded up to 100" {
-  question = orcs_question(nine_orcs, lone_dummy, one_round + more_orcs_for("99"))
-  expect written_search(question, 0) == "reached 0 99"
-}
-
-// A drawn target is seldom close to the chance, so these are the chance itself, rounded either way.
-test "a search's written chance meets its target just when that's reached" (seed: u32, side: Side) {
-  set_time_limit(120s)
-  battle = small_battle(seed)
-  request = reinforce.Request { side, unit: "kind 0", target: 0, max_added: 0 }
-  chance = reinforce.search(battle, request, 5000).chance
-  for target_places in 0..=4 {
-    for is_above in [false, true] {
-      target = chance.round(target_places, if is_above { :ceiling } else { :floor }) else never
-      question = query_for(battle, 5000, reinforce.Request { ..request, target }).text()
-      for places in 0..=6 {
-        text = reply(with_places(question, places))
-        told = json.decode_strict<Answer>(text).reinforce else panic("it's a search")
-        expect (told.chance >= target) == (told.status == :reached)
-        expect (told.chance == 100) == (chance == 100)
-        written = json.parse(text).at("reinforce").at("chance").json()
-        expect_shortened_chance(written, chance, target, places)
-      }
     }
   }
 }

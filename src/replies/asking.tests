@@ -4,7 +4,7 @@ import json { Json }
 import ../chances { Chances }
 import ../losses { Losses }
 import ../protocol
-import ../reinforce { Status }
+import ../reinforce { Status, Target }
 
 // A question's members, under README.md's names. The nested ones are given as JSON without their
 // braces, so that a test can send what the server's own types couldn't hold. Whatever is none or
@@ -49,6 +49,17 @@ pub fn even_battle(members: Str) -> Query {
 // The names differ, so the server doesn't treat these armies as identical.
 pub const duel = Query { id: 7, defender: [unit(name: "elf")] }
 
+// README.md's first example.
+pub const archers_for_ogres = Query {
+  id: 1,
+  attacker: [unit(`"count":6,"armor":2`, "spearman"), unit(`"count":2,"pierce":1`, "archer")],
+  attacker_flee: `"at_losses":50,"morale":3`,
+  defender: [unit(`"count":3,"hit_on":3,"dice":2,"health":3,"armor":1`, "ogre")],
+  terrain: `"defender":{"armor":1}`,
+  rules: `"max_rounds":6`,
+  reinforce: `"side":"attacker","unit":"archer","target":75`,
+}
+
 pub fn Query.text(self) -> Text {
   object([
     number("id", @id),
@@ -79,8 +90,7 @@ fn object(members: [Text]) -> Text { "\{{listed(members)}}" }
 
 // What an editor reads from a reply.
 pub data Reply is Json { id: Int?, reinforce: Found?, chances: Chances, losses: BothLosses }
-pub data Found is Json { status: Status, added: Int, chance: FoundChance }
-pub type FoundChance = Decimal(4)
+pub data Found is Json { status: Status, added: Int, chance: Target }
 pub data BothLosses is Json { attacker: Losses, defender: Losses }
 data Refusal is Json { id: Int?, error: Text, message: Text }
 
