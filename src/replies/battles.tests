@@ -1,5 +1,7 @@
 // The odds and losses of battles with plain weapons, and what the work limit does to them.
+import json
 import ./asking { Query, Reply, duel, even_battle, one_round, unit }
+import ./draws { Draw }
 
 test "a question is answered" {
   expect duel.reply()
@@ -8,6 +10,17 @@ test "a question is answered" {
       + `"both_destroyed":33.333334,"stalemate":0.000000,"unresolved":0.000000},`
       + `"losses":{"attacker":{"average":0.67,"most_likely":1,"by_kind":[0.67]},`
       + `"defender":{"average":0.67,"most_likely":1,"by_kind":[0.67]}}}`
+}
+
+test "the chances that are sent are eight numbers that total exactly 100" (draw: Draw) {
+  set_time_limit(120s)
+  var millionths = List<Int>()
+  document = json.parse(draw.query().reply())
+  for member in document.at("chances").entries() {
+    millionths.push(member.value.decimal(0, 100_000_000, places: 6))
+  }
+
+  expect millionths.size == 8 and millionths.sum() == 100_000_000
 }
 
 test "each side gets its own terrain" {
