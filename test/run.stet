@@ -39,8 +39,16 @@ fn question(attacker: Str, defender: Str, more: Str = "") -> Text {
 }
 
 const lone_orc = `"count":1,"hit_on":4`
-const horde = `"count":100,"hit_on":6,"dice":10,"armor":5`
+const horde_stats = `"hit_on":6,"dice":10,"armor":5`
+const horde = `"count":100,` + horde_stats
 const quick_limit = `,"work_limit":20000000`
+
+// A search that builds a horde from nothing, to face a full one. With no more members, it takes
+// about two seconds.
+fn horde_search(more: Str = "") -> Text {
+  search = `,"reinforce":{"side":"attacker","unit":"orc","target":90}`
+  question(`"count":0,` + horde_stats, horde, search + more)
+}
 
 fn check_largest_datagram(port: net.Port) {
   duel = question(lone_orc, lone_orc)
@@ -81,18 +89,14 @@ fn check_hostile_datagrams(port: net.Port) {
 fn check_hardest_questions(port: net.Port) {
   socket = connect(port)
   glacier = `"count":1,"health":100,"hit_on":100,"armor":99`
-  search = `,"reinforce":{"side":"attacker","unit":"orc","target":90}`
   for (hard, expected) in [
     (question(horde, horde), `"unresolved":0.000000`),
     (question(horde, horde, quick_limit), `"unresolved":99.992718`),
     (question(glacier, glacier, `,"rules":{"die":100}`), `"unresolved":100.000000`),
-    (question(horde.replace("100", "0"), horde, search + quick_limit), `"status":"unresolved"`),
+    (horde_search(quick_limit), `"status":"unresolved"`),
 
     // Nearly all of this is working out volleys for 101 tries, which the work limit doesn't count.
-    (
-      question(horde.replace("100", "0"), horde, search + `,"rules":{"max_rounds":1}`),
-      `"status":"out_of_reach","added":100`,
-    ),
+    (horde_search(`,"rules":{"max_rounds":1}`), `"status":"out_of_reach","added":100`),
   ] {
     answer = ask(socket, hard)
     if not answer.contains(expected) { panic("expected {expected} in {answer}") }
@@ -195,15 +199,6 @@ fn socket_on(machine: Int) -> net.Socket {
   socket
 }
 
-// A search that takes about two seconds.
-fn slow_question() -> Text {
-  question(
-    horde.replace("100", "0"),
-    horde,
-    `,"reinforce":{"side":"attacker","unit":"orc","target":90}`,
-  )
-}
-
 // The ways to share out a flood. `sockets` is for each machine, and `questions` for each socket.
 table Flood       | machines: Int | sockets: Int | questions: Int {
   deep_backlogs   | 1             | 20           | 60
@@ -214,7 +209,7 @@ table Flood       | machines: Int | sockets: Int | questions: Int {
 }
 
 fn Flood.send(self, port: net.Port) {
-  slow = slow_question()
+  slow = horde_search()
   var sockets = List<net.Socket>(), sent = 0
   for machine in 0..@machines {
     for _ in 0..@sockets { sockets.push(socket_on(machine)) }
@@ -252,7 +247,7 @@ fn check_bystander(port: net.Port, flood: Flood) {
 }
 
 // One machine gives every core a very slow search. Another's duel doesn't wait for one to end.
-fn check_duel_beside_slowest_searches(port: net.Port) {
+fn check_duel_while_every_core_searches(port: net.Port) {
   var sockets = List<net.Socket>(), reply = List<u8>()
   for _ in 0..cores.count() {
     socket = socket_on(0)
@@ -305,7 +300,7 @@ fn main() {
   })
 
   if Process.system() is :linux {
-    with_server(port, () => check_duel_beside_slowest_searches(port))
+    with_server(port, () => check_duel_while_every_core_searches(port))
     for flood in Flood.all { with_server(port, () => check_bystander(port, flood)) }
   }
 }
