@@ -192,6 +192,18 @@ fn check_flood(port: net.Port) {
   if Set.of(answers).size != 1 { panic("the load changed an answer") }
 }
 
+// One socket fills its backlog with searches, each of which outlasts the two questions that follow.
+fn check_full_backlog(port: net.Port) {
+  socket = connect(port)
+  for _ in 0..64 { send(socket, horde_search()) }
+  good = ask(socket, question(lone_orc, lone_orc, `,"id":7`))
+  if not good.starts_with(`{"id":7,"error":"busy"`) { panic("expected busy, and not {good}") }
+  bad = ask(socket, question(lone_orc, lone_orc, `,"id":7,"places":7`))
+  if not bad.starts_with(`{"id":7,"error":"bad_question"`) {
+    panic("expected bad_question, and not {bad}")
+  }
+}
+
 // Linux gives every address in 127.0.0.0/8 to this machine, so each can play another machine.
 fn socket_on(machine: Int) -> net.Socket {
   address = net.any_host("127.1.{machine / 200}.{1 + machine % 200}")
@@ -267,11 +279,25 @@ fn check_duel_while_every_core_searches(port: net.Port) {
   }
 }
 
+fn server_command(arguments: [Text]) -> Command {
+  exec.any_program(Env.get("PROGRAM") else panic("PROGRAM isn't set"), arguments)
+}
+
+// A server that can't start says why on standard error, and prints nothing else.
+fn check_failure_to_start(arguments: [Text], exit_code: Int, reason: Str) {
+  ended = exec.run(server_command(arguments), timeout: 30s) catch e { panic("it didn't end: {e}") }
+  said = ended.error.utf8_lossy()
+  if ended.code() != exit_code or not said.contains(reason) {
+    panic("expected {exit_code} and {reason}, and not {ended.code()} and {said}")
+  }
+
+  if not ended.unchecked_output.is_empty() { panic("a server that didn't start printed something") }
+}
+
 // The server gets the usual limit on open files, and not this machine's, since the runtime sizes
 // its pools by that.
 fn with_server(port: net.Port, check: fn()) {
-  program = Env.get("PROGRAM") else panic("PROGRAM isn't set")
-  command = exec.any_program(program, ["--listen", "127.0.0.1:{port}"])
+  command = server_command(["--listen", "127.0.0.1:{port}"])
   var start = exec.Start { output: :pipe, error: :inherit }
   if Process.system() is :linux {
     start.limits = [exec.ResourceLimit { resource: :files, soft: 1024, hard: 1024 }]
@@ -291,7 +317,9 @@ fn with_server(port: net.Port, check: fn()) {
 
 fn main() {
   port = settings.port("PORT") else panic("PORT isn't set")
+  check_failure_to_start([], exit_code: 2, reason: "--listen")
   with_server(port, () => {
+    check_failure_to_start(["--listen", "127.0.0.1:{port}"], exit_code: 1, reason: "in use")
     check_largest_datagram(port)
     check_hostile_datagrams(port)
     check_hardest_questions(port)
@@ -299,6 +327,7 @@ fn main() {
     check_flood(port)
   })
 
+  with_server(port, () => check_full_backlog(port))
   if Process.system() is :linux {
     with_server(port, () => check_duel_while_every_core_searches(port))
     for flood in Flood.all { with_server(port, () => check_bystander(port, flood)) }

@@ -12,6 +12,11 @@ test "a question is answered" {
       + `"defender":{"average":0.67,"most_likely":1,"by_kind":[0.67]}}}`
 }
 
+test "any id is repeated exactly, at any places" {
+  (id, written) = each((-5, "-5"), (Int.max_value(), "9223372036854775807"))
+  expect Query { ..duel, id, places: each(none, 0) }.reply().starts_with(`{"id":` + written + ",")
+}
+
 test "the chances that are sent are eight numbers that total exactly 100" (draw: Draw) {
   set_time_limit(120s)
   var millionths = List<Int>()

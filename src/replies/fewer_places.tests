@@ -147,6 +147,17 @@ test "a stalemate that either side could break doesn't look certain, and the sid
   expect query.written_chances(0) == "1 1 0 0 0 0 98 0"
 }
 
+test "an even battle that's nearly all unresolved isn't written 100, and the sides stay equal" {
+  set_time_limit(120s)
+  (places, expected) = each(
+    (6, "0.003641 0.003641 0.000000 0.000000 0.000000 0.000000 0.000000 99.992718"),
+    (0, "1 1 0 0 0 0 0 98"),
+    (2, "0.01 0.01 0.00 0.00 0.00 0.00 0.00 99.98"),
+  )
+  hordes = even_battle(`"count":100,"hit_on":6,"dice":10,"armor":5`)
+  expect Query { ..hordes, work_limit: 20_000_000 }.written_chances(places) == expected
+}
+
 test "a reply shows no chance below 99.99995 as 100" (draw: Draw) {
   set_time_limit(120s)
   full = draw.query().answer().chances

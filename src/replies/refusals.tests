@@ -47,6 +47,22 @@ test "each number is accepted at both ends of its range, and refused beyond them
   }
 }
 
+test "a whole number can't be written with a point" {
+  expect duel_with_kind(`"count":3.0`).complaint()
+    == `"attacker.units[0].count": must be a whole number, without a point`
+}
+
+test "a name has 1 to 64 bytes" {
+  for name in ["a".repeat(64), "é".repeat(32)] {
+    expect Query { ..duel, attacker: [unit(name: name)] }.reply().contains("chances")
+  }
+
+  for name in ["", "a".repeat(65), "é".repeat(33)] {
+    expect Query { ..duel, attacker: [unit(name: name)] }.complaint()
+      == `"attacker.units[0].name": must have 1 to 64 bytes`
+  }
+}
+
 test "a force lists 1 to 12 kinds" {
   kinds = each(0, 1, 12, 13)
   expected = if 1 <= kinds <= 12 { "chances" } else { "1 to 12 kinds" }
@@ -74,16 +90,38 @@ test "a bad weapon is told what's wrong, and where" {
   expect duel_with_kind(member).complaint() == `"attacker.units[0].` + problem
 }
 
+test "only one side can strike first" {
+  expect Query { ..duel, rules: `"first_strike":"both"` }.complaint()
+    == `"rules.first_strike": must be attacker or defender`
+}
+
 test "bad places are told what's wrong, and where" {
   places = each("-1", "7", "1.5", `"two"`, "2.0", "null")
   expect Query { ..duel, more: `"places":` + places }.complaint().starts_with(`"places": `)
 }
 
 test "reinforcements have to be a kind that the side lists" {
-  expect Query { ..duel, reinforce: `"side":"attacker","unit":"elf","target":90` }.complaint()
+  (listed, asked_for) = each(("orc", "elf"), ("u", "U"))
+  reinforce = "\"side\":\"attacker\",\"unit\":\"{asked_for}\",\"target\":90"
+  expect Query { ..duel, attacker: [unit(name: listed)], reinforce }.complaint()
     == `"reinforce.unit": must name exactly one of that side's kinds of unit`
+}
+
+test "a target has at most four places" {
+  expect Query { ..duel, reinforce: more_orcs_for("75.00001") }.complaint()
+    == `"reinforce.target": must have at most 4 digits after the point`
+}
+
+test "a member that's given twice is refused, with no id" {
+  expect Query { ..duel, places: 1, more: `"places":1` }.reply()
+    .starts_with(`{"error":"bad_question","message":`)
 }
 
 test "a busy server says so, with the question's id" {
   expect busy_reply_to(duel.text()) == `{"id":7,"error":"busy","message":"ask again in a moment"}`
+}
+
+test "a busy server still tells a bad question what's wrong" {
+  expect busy_reply_to(Query { ..duel, places: 7 }.text())
+    == `{"id":7,"error":"bad_question","message":"\"places\": must be 0 to 6"}`
 }

@@ -1,5 +1,5 @@
 // The search for reinforcements, and carrying on with one that stopped early.
-import ./asking { Found, Query, duel, more_orcs_for, unit }
+import ./asking { Found, Query, duel, dummy, more_orcs_for, one_round, unit }
 
 test "reinforcements come with the odds that they'd have if they were in the question" {
   found = Query { ..duel, reinforce: more_orcs_for("90") }.answer()
@@ -23,6 +23,21 @@ test "a target of 100 is reached by a force that can still lose" {
   found = Query { ..duel, reinforce: more_orcs_for("100") }.answer()
   expect found.reinforce == Found { status: :reached, added: 5, chance: 100 }
   expect found.chances.attacker_victory < 100
+}
+
+test "a retreat by both sides counts toward neither one's target" {
+  query = Query {
+    attacker: [dummy],
+    attacker_flee: `"at_losses":0,"morale":3`,
+    defender: [dummy],
+    defender_flee: `"at_losses":0,"morale":5`,
+    rules: one_round,
+    reinforce: `"side":"defender","unit":"orc","target":50,"max_added":2`,
+  }
+
+  expect query.written_search(6) == "out_of_reach 2 41.6667"
+  expect query.written_search(1) == "out_of_reach 2 41.7"
+  expect query.written_chances(1) == "0.0 0.0 41.7 8.3 8.3 0.0 41.7 0.0"
 }
 
 // README.md's example of a search that stops early.

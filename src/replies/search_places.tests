@@ -44,6 +44,15 @@ fn shots_at_a_dummy(count: Int, reinforce: Str) -> Query {
   Query { attacker: [unit("\"count\":{count}")], defender: [dummy], rules: one_round, reinforce }
 }
 
+test "a search's chance that's exactly halfway goes to the even figure" {
+  archer = Query { attacker: [unit(`"range":1`)], rules: one_round, reinforce: more_orcs_for("60") }
+  expect archer.written_search(6) == "reached 0 62.5000"
+  expect archer.written_search(0) == "reached 0 62"
+  three_shots = shots_at_a_dummy(3, more_orcs_for("60"))
+  expect three_shots.written_search(6) == "reached 0 87.5000"
+  expect three_shots.written_search(0) == "reached 0 88"
+}
+
 test "a search's chance isn't rounded up to a target that it missed" {
   (target, max_added, places, expected) = each(
     ("94", 4, 0, "out_of_reach 4 93"),
