@@ -2,8 +2,8 @@
 import decimal
 import json { Json }
 import ./mass { certain }
-import ./places { Figures, Places, are_shortened, full_places, shorten }
-import ./tally { Tally }
+import ./places { Figures, Places, are_shortened, full_places, rank, shorten }
+import ./tally { Outcome, Tally }
 
 pub type Points = Decimal(6)
 pub type Percent = Points where 0 <= it <= 100
@@ -31,6 +31,19 @@ pub type Chances {
   claim (@attacker_retreat + @defender_retreat).units % step == 0
 
 pub Chances is Json
+
+pub fn Chances.get(self, outcome: Outcome) -> Percent {
+  match outcome {
+    :attacker_victory => @attacker_victory
+    :defender_victory => @defender_victory
+    :attacker_retreat => @attacker_retreat
+    :defender_retreat => @defender_retreat
+    :both_retreat => @both_retreat
+    :both_destroyed => @both_destroyed
+    :stalemate => @stalemate
+    :unresolved => @unresolved
+  }
+}
 
 // Evenly matched sides have to show the same number, which they couldn't if they had an odd number
 // of millionths to share. So a pair of mirrored outcomes is first rounded as one, in steps of two.
@@ -152,16 +165,11 @@ pub fn Chances.evened(self) -> Chances {
 }
 
 fn Chances.figures(self) -> Figures {
-  [
-    @unresolved.units,
-    @stalemate.units,
-    @both_destroyed.units,
-    @both_retreat.units,
-    @attacker_victory.units,
-    @defender_victory.units,
-    @attacker_retreat.units,
-    @defender_retreat.units,
-  ]
+  claim every outcome: Outcome { result[rank(outcome)] == @get(outcome).units }
+
+  var figures = [0; 8]
+  for outcome in Outcome.all { figures[rank(outcome)] = @get(outcome).units }
+  figures
 }
 
 // Rounds each chance to this many places. A tie between the sides is settled by their figures, and
@@ -199,13 +207,13 @@ fn Chances.shortened_as_given(self, places: Places) -> Chances {
 
   short = shorten(@figures(), places)
   Chances {
-    unresolved: Points.units(short[0]),
-    stalemate: Points.units(short[1]),
-    both_destroyed: Points.units(short[2]),
-    both_retreat: Points.units(short[3]),
-    attacker_victory: Points.units(short[4]),
-    defender_victory: Points.units(short[5]),
-    attacker_retreat: Points.units(short[6]),
-    defender_retreat: Points.units(short[7]),
+    attacker_victory: Points.units(short[rank(:attacker_victory)]),
+    defender_victory: Points.units(short[rank(:defender_victory)]),
+    attacker_retreat: Points.units(short[rank(:attacker_retreat)]),
+    defender_retreat: Points.units(short[rank(:defender_retreat)]),
+    both_retreat: Points.units(short[rank(:both_retreat)]),
+    both_destroyed: Points.units(short[rank(:both_destroyed)]),
+    stalemate: Points.units(short[rank(:stalemate)]),
+    unresolved: Points.units(short[rank(:unresolved)]),
   }
 }

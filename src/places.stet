@@ -1,6 +1,7 @@
 // Shortens percentages to fewer places, so that they still total 100, equal sides stay equal, and
 // none misleads.
 import decimal
+import ./tally { Outcome }
 
 pub const full_places = 6
 pub type Places = Int where 0 <= it <= full_places
@@ -16,9 +17,37 @@ pub table last_place(places: Places) -> Int {
   6 => 1
 }
 
-// In millionths of a point. The first four are outcomes that belong to neither side, beginning with
-// what's unresolved. Then come the two sides' victories, and their retreats.
+// Each outcome's chance in millionths of a point, at that outcome's `rank`.
 pub type Figures = [Int; 8]
+type Rank = Int where 0 <= it < 8
+
+// When two outcomes tie for a unit, the earlier gets it, so a change of order would change replies.
+// The neutral outcomes, which belong to neither side, have to come before the sides' own.
+pub table rank(outcome: Outcome) -> Rank {
+  :unresolved       => 0
+  :stalemate        => 1
+  :both_destroyed   => 2
+  :both_retreat     => 3
+  :attacker_victory => 4
+  :defender_victory => 5
+  :attacker_retreat => 6
+  :defender_retreat => 7
+}
+
+const neutral_count = 4
+const unresolved = rank(:unresolved)
+
+fn victories(figures: Figures) -> (Int, Int) {
+  (figures[rank(:attacker_victory)], figures[rank(:defender_victory)])
+}
+
+fn retreats(figures: Figures) -> (Int, Int) {
+  (figures[rank(:attacker_retreat)], figures[rank(:defender_retreat)])
+}
+
+fn sides_are_equal(figures: Figures) -> Bool {
+  victories(figures).0 == victories(figures).1 and retreats(figures).0 == retreats(figures).1
+}
 
 // The least figure that may be written 100. It's the least that reaches a target of 100.
 const near_certainty = 99_999_950
@@ -41,9 +70,9 @@ spec fn are_near(shares: Shares, figures: Figures, unit: Int, error: Int) -> Boo
 // 100.
 spec fn is_cornered(figures: Figures, at: Int, unit: Int) -> Bool {
   sides_are_equal(figures)
-    and 0 <= at < 4
-    and figures[at] == figures[..4].sum()
-    and ((at == 0 and figures[at] < unit) or 100_000_000 - unit < figures[at] < 99_999_950)
+    and 0 <= at < neutral_count
+    and figures[at] == figures[..neutral_count].sum()
+    and ((at == unresolved and figures[at] < unit) or 100_000_000 - unit < figures[at] < 99_999_950)
 }
 
 // Each is at most 1 off in its last place, or less than 2 where nothing else will do.
@@ -58,14 +87,14 @@ pub spec fn are_shortened(short: Figures, figures: Figures, places: Places) -> B
 }
 
 // Each figure gets its nearest, if those total 100. Otherwise the ones that are closest to halfway
-// go the other way, as does one that would mislead. The first figure is favored in a tie.
+// go the other way, as does one that would mislead. The earlier `rank` is favored in a tie.
 pub fn shorten(figures: Figures, places: Places) -> Figures {
   proved require figures.all(figure => figure >= 0), figures.sum() == 100_000_000
 
   claim never panics
   claim result.sum() == 100_000_000
   claim result.all(figure => figure >= 0) and are_shortened(result, figures, places)
-  claim if figures[0] > 0 { result[0] > 0 }
+  claim if figures[unresolved] > 0 { result[unresolved] > 0 }
   claim every at in 0..8 { result[at] < 100_000_000 or figures[at] >= 99_999_950 }
   claim if sides_are_equal(figures) { sides_are_equal(result) }
 
@@ -92,7 +121,7 @@ fn in_millionths(shares: Shares, unit: Int) -> Figures {
 // Whether this share for one of the figures would make an unfinished battle look finished, or an
 // outcome that's in doubt look certain.
 fn misleads(share: Int, figures: Figures, at: Int, unit: Int) -> Bool {
-  if share == 0 { return at == 0 and figures[at] > 0 }
+  if share == 0 { return at == unresolved and figures[at] > 0 }
   share * unit == 100_000_000 and figures[at] < near_certainty
 }
 
@@ -113,18 +142,14 @@ fn corrected(take shares: Shares, figures: Figures, unit: Int) -> Shares {
   errors = List.filled_by(8, at => (shares[at] * unit - figures[at], at))
   (_, highest) = errors.max() else never
   (_, lowest) = errors.min() else never
-  is_hidden = shares[0] == 0 and misleads(0, figures, 0, unit)
+  is_hidden = shares[unresolved] == 0 and misleads(0, figures, unresolved, unit)
   if is_hidden or misleads(shares[highest], figures, highest, unit) {
     prove shares[highest] * unit > figures[highest] and shares[lowest] * unit < figures[lowest]
     shares[highest] -= 1
-    shares[if is_hidden { 0 } else { lowest }] += 1
+    shares[if is_hidden { unresolved } else { lowest }] += 1
   }
 
   shares
-}
-
-fn sides_are_equal(figures: Figures) -> Bool {
-  figures[4] == figures[5] and figures[6] == figures[7]
 }
 
 // The sides can't share an odd unit. So another possible outcome takes it from them, or gives them
@@ -142,10 +167,10 @@ fn nearest_with_equal_sides(shares: Shares, figures: Figures, unit: Int) -> Shar
     (result[at] * unit - figures[at]).abs() <= unit or is_cornered(figures, at, unit)
   }
 
-  if shares[4..].sum() % 2 == 0 { return evened(shares, 0, 0) }
+  if shares[neutral_count..].sum() % 2 == 0 { return evened(shares, 0, 0) }
 
   var choices = List<Shares>()
-  for other in 0..4 {
+  for other in 0..neutral_count {
     invariant every choice in choices {
       are_near(choice, figures, unit, unit)
         and sides_are_equal(choice)
@@ -155,7 +180,7 @@ fn nearest_with_equal_sides(shares: Shares, figures: Figures, unit: Int) -> Shar
     invariant choices.size <= 2 * other
     invariant choices.size > 0 or every done in 0..other {
       figures[done] == 0
-        or (done == 0 and shares[done] == 1 and figures[done] < unit)
+        or (done == unresolved and shares[done] == 1 and figures[done] < unit)
         or ((shares[done] + 1) * unit == 100_000_000
           and shares[done] * unit < figures[done] < near_certainty)
     }
@@ -171,11 +196,11 @@ fn nearest_with_equal_sides(shares: Shares, figures: Figures, unit: Int) -> Shar
     }
   }
 
-  choices.min_by(choice => (squared_error(choice, figures, unit), -choice[0])) else {
-    lone = shares[..4].find_where(share => share > 0)
+  choices.min_by(choice => (squared_error(choice, figures, unit), -choice[unresolved])) else {
+    lone = shares[..neutral_count].find_where(share => share > 0)
       else panic("the total is even, so another outcome has a share")
-    prove shares[4..].sum() * unit >= unit
-    prove every at in 0..4 { at == lone or figures[at] == 0 }
+    prove shares[neutral_count..].sum() * unit >= unit
+    prove every at in 0..neutral_count { at == lone or figures[at] == 0 }
     evened(shares, lone, if shares[lone] == 1 { 1 } else { -1 })
   }
 }
@@ -183,22 +208,30 @@ fn nearest_with_equal_sides(shares: Shares, figures: Figures, unit: Int) -> Shar
 // Moves this many units from the sides to another outcome, and gives each side half of the rest.
 fn evened(shares: Shares, other: Int, moved: Int) -> Shares {
   proved require every share in shares { 0 <= share <= 100_000_000 }
-  proved require 0 <= other < 4, -1 <= moved <= 1, (shares[4..].sum() - moved) % 2 == 0
-  proved require (shares[4] - shares[5]).abs() <= 1, (shares[6] - shares[7]).abs() <= 1
+  proved require 0 <= other < neutral_count,
+    -1 <= moved <= 1,
+    (shares[neutral_count..].sum() - moved) % 2 == 0
+  proved require (victories(shares).0 - victories(shares).1).abs() <= 1
+  proved require (retreats(shares).0 - retreats(shares).1).abs() <= 1
 
   claim never panics
   claim result.sum() == shares.sum() and sides_are_equal(result)
-  claim every at in 0..4 {
+  claim every at in 0..neutral_count {
     result[at] == shares[at] + if at == other { moved } else { 0 }
   }
 
-  claim result[4] == shares[4] or result[4] == shares[5]
-  claim result[6] == shares[6] or result[6] == shares[7]
+  claim victories(result).0 == victories(shares).0 or victories(result).0 == victories(shares).1
+  claim retreats(result).0 == retreats(shares).0 or retreats(result).0 == retreats(shares).1
 
-  victory = if moved < 0 { max(shares[4], shares[5]) } else { min(shares[4], shares[5]) }
-  retreat = (shares[4..].sum() - moved) / 2 - victory
-  var even = [shares[0], shares[1], shares[2], shares[3], victory, victory, retreat, retreat]
+  (attacker, defender) = victories(shares)
+  victory = if moved < 0 { max(attacker, defender) } else { min(attacker, defender) }
+  retreat = (shares[neutral_count..].sum() - moved) / 2 - victory
+  var even = shares
   even[other] += moved
+  even[rank(:attacker_victory)] = victory
+  even[rank(:defender_victory)] = victory
+  even[rank(:attacker_retreat)] = retreat
+  even[rank(:defender_retreat)] = retreat
   even
 }
 

@@ -1,3 +1,6 @@
+// These tests give figures in the order of `rank`: unresolved, stalemate, both destroyed, both
+// retreat, then the attacker's and the defender's victory, and then their retreats.
+
 // Shortens figures that are given in tenths of a point to whole points.
 fn whole_points(tenths: [Int; 8]) -> [Int; 8] {
   var figures = tenths
@@ -15,6 +18,27 @@ test "each figure gets its nearest, if those total 100" {
 test "otherwise the figure that's closest to halfway goes the other way" {
   expect whole_points([0, 0, 103, 0, 504, 393, 0, 0]) == [0, 0, 10, 0, 51, 39, 0, 0]
   expect whole_points([0, 0, 107, 0, 506, 387, 0, 0]) == [0, 0, 11, 0, 50, 39, 0, 0]
+}
+
+test "a tie goes to the outcome that's earlier in this order" {
+  order: [Outcome; 8] = [
+    :unresolved,
+    :stalemate,
+    :both_destroyed,
+    :both_retreat,
+    :attacker_victory,
+    :defender_victory,
+    :attacker_retreat,
+    :defender_retreat,
+  ]
+  for at, earlier in order {
+    for later in order[at + 1..] {
+      var tenths = [0; 8]
+      tenths[rank(earlier)] = 125
+      tenths[rank(later)] = 875
+      expect whole_points(tenths)[rank(earlier)] == 13
+    }
+  }
 }
 
 test "equal sides stay equal" {
