@@ -152,9 +152,15 @@ fn corrected(take shares: Shares, figures: Figures, unit: Int) -> Shares {
   shares
 }
 
-// The sides can't share an odd unit. So another possible outcome takes it from them, or gives them
-// one more, whichever leaves the figures nearest and doesn't mislead. One that was already rounded
-// that way does so only if there's no other choice.
+// The sides can't share an odd unit, so a neutral outcome gains it from them, or gives them one
+// more. A tie goes to the trade that's listed first.
+data Trade { at: Rank, gain: Int } where at < neutral_count, -1 <= gain <= 1
+
+const trades =
+  List.filled_by(2 * neutral_count, n => Trade { at: n / 2, gain: if n % 2 == 0 { 1 } else { -1 } })
+
+const no_trade = Trade { at: unresolved, gain: 0 }
+
 fn nearest_with_equal_sides(shares: Shares, figures: Figures, unit: Int) -> Shares {
   proved require 1 <= unit <= 1_000_000, sides_are_equal(figures)
   proved require are_near(shares, figures, unit, unit - 1), shares.sum() % 2 == 0
@@ -167,67 +173,91 @@ fn nearest_with_equal_sides(shares: Shares, figures: Figures, unit: Int) -> Shar
     (result[at] * unit - figures[at]).abs() <= unit or is_cornered(figures, at, unit)
   }
 
-  if shares[neutral_count..].sum() % 2 == 0 { return evened(shares, 0, 0) }
+  if shares[neutral_count..].sum() % 2 == 0 { return with_equal_sides(shares, no_trade) }
 
-  var choices = List<Shares>()
-  for other in 0..neutral_count {
-    invariant every choice in choices {
-      are_near(choice, figures, unit, unit)
-        and sides_are_equal(choice)
-        and are_honest(choice, figures, unit)
-    }
-
-    invariant choices.size <= 2 * other
-    invariant choices.size > 0 or every done in 0..other {
-      figures[done] == 0
-        or (done == unresolved and shares[done] == 1 and figures[done] < unit)
-        or ((shares[done] + 1) * unit == 100_000_000
-          and shares[done] * unit < figures[done] < near_certainty)
-    }
-
-    if figures[other] == 0 { continue }
-    share = shares[other]
-    if share * unit <= figures[other] and not misleads(share + 1, figures, other, unit) {
-      choices.push(evened(shares, other, 1))
-    }
-
-    if share * unit >= figures[other] and not misleads(share - 1, figures, other, unit) {
-      choices.push(evened(shares, other, -1))
-    }
-  }
-
-  choices.min_by(choice => (squared_error(choice, figures, unit), -choice[unresolved])) else {
-    lone = shares[..neutral_count].find_where(share => share > 0)
-      else panic("the total is even, so another outcome has a share")
-    prove shares[neutral_count..].sum() * unit >= unit
-    prove every at in 0..neutral_count { at == lone or figures[at] == 0 }
-    evened(shares, lone, if shares[lone] == 1 { 1 } else { -1 })
-  }
+  // The nearest fair trade wins, and of two that are as near, the one that shows more unresolved.
+  fair_choices(shares, figures, unit)
+      .min_by(choice => (squared_error(choice, figures, unit), -choice[unresolved]))
+    else with_equal_sides(shares, cornered_trade(shares, figures, unit))
 }
 
-// Moves this many units from the sides to another outcome, and gives each side half of the rest.
-fn evened(shares: Shares, other: Int, moved: Int) -> Shares {
+// The shares are as they should be, except that equal sides have an odd number between them.
+spec fn need_a_trade(shares: Shares, figures: Figures, unit: Int) -> Bool {
+  1 <= unit <= 1_000_000
+    and are_near(shares, figures, unit, unit - 1)
+    and are_honest(shares, figures, unit)
+    and sides_are_equal(figures)
+    and shares.sum() % 2 == 0
+    and shares[neutral_count..].sum() % 2 == 1
+}
+
+// What the shares would be after each trade that's fair.
+fn fair_choices(shares: Shares, figures: Figures, unit: Int) -> List<Shares> {
+  proved require need_a_trade(shares, figures, unit)
+
+  claim never panics
+  claim result.is_empty() == every trade in trades { not trade.is_fair(shares, figures, unit) }
+  claim every choice in result {
+    are_near(choice, figures, unit, unit)
+      and sides_are_equal(choice)
+      and are_honest(choice, figures, unit)
+  }
+
+  var choices = List<Shares>()
+  for trade in trades {
+    if trade.is_fair(shares, figures, unit) { choices.push(with_equal_sides(shares, trade)) }
+  }
+
+  choices
+}
+
+// Whether the neutral outcome is possible, stays within 1 of its figure, and wouldn't mislead.
+fn Trade.is_fair(self, shares: Shares, figures: Figures, unit: Int) -> Bool {
+  proved require need_a_trade(shares, figures, unit)
+
+  share = shares[@at] + @gain
+  figures[@at] != 0
+    and (share * unit - figures[@at]).abs() <= unit
+    and not misleads(share, figures, @at, unit)
+}
+
+// If no trade is fair, just one neutral outcome is possible, and it's cornered at 1 unit or at all
+// but 1. It moves away from 0 or 100, and so ends up more than 1 off.
+fn cornered_trade(shares: Shares, figures: Figures, unit: Int) -> Trade {
+  proved require need_a_trade(shares, figures, unit)
+  proved require every trade in trades { not trade.is_fair(shares, figures, unit) }
+
+  claim never panics
+  claim is_cornered(figures, result.at, unit)
+
+  lone = shares[..neutral_count].find_where(share => share > 0)
+    else panic("the total is even, so a neutral outcome has a share")
+  prove shares[neutral_count..].sum() * unit >= unit
+  prove every at in 0..neutral_count { at == lone or figures[at] == 0 }
+  Trade { at: lone, gain: if shares[lone] == 1 { 1 } else { -1 } }
+}
+
+// Makes the trade, and gives each side half of what the sides then have.
+fn with_equal_sides(shares: Shares, trade: Trade) -> Shares {
   proved require every share in shares { 0 <= share <= 100_000_000 }
-  proved require 0 <= other < neutral_count,
-    -1 <= moved <= 1,
-    (shares[neutral_count..].sum() - moved) % 2 == 0
+  proved require (shares[neutral_count..].sum() - trade.gain) % 2 == 0
   proved require (victories(shares).0 - victories(shares).1).abs() <= 1
   proved require (retreats(shares).0 - retreats(shares).1).abs() <= 1
 
   claim never panics
   claim result.sum() == shares.sum() and sides_are_equal(result)
   claim every at in 0..neutral_count {
-    result[at] == shares[at] + if at == other { moved } else { 0 }
+    result[at] == shares[at] + if at == trade.at { trade.gain } else { 0 }
   }
 
   claim victories(result).0 == victories(shares).0 or victories(result).0 == victories(shares).1
   claim retreats(result).0 == retreats(shares).0 or retreats(result).0 == retreats(shares).1
 
   (attacker, defender) = victories(shares)
-  victory = if moved < 0 { max(attacker, defender) } else { min(attacker, defender) }
-  retreat = (shares[neutral_count..].sum() - moved) / 2 - victory
+  victory = if trade.gain < 0 { max(attacker, defender) } else { min(attacker, defender) }
+  retreat = (shares[neutral_count..].sum() - trade.gain) / 2 - victory
   var even = shares
-  even[other] += moved
+  even[trade.at] += trade.gain
   even[rank(:attacker_victory)] = victory
   even[rank(:defender_victory)] = victory
   even[rank(:attacker_retreat)] = retreat
