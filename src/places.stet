@@ -1,10 +1,16 @@
-// Shortens percentages to fewer places, so that they still total 100, equal sides stay equal, and
-// none misleads.
+// Shortens chances to fewer places. A battle's eight still total 100, equal sides stay equal, and
+// none misleads. A search's own chance, at the end of the file, stays on its side of the target.
 import decimal
 import ./tally { Outcome }
 
 pub const full_places = 6
 pub type Places = Int where 0 <= it <= full_places
+
+// A search's chance has fewer places than the chances that are added up for it, so that their
+// rounding can't make 1/3 + 1/6 miss a target of 50.
+pub type SearchChance = Decimal(4)
+const full_search_places = 4
+pub type Target = SearchChance where 0 <= it <= 100
 
 // What a 1 in the last place is worth, in millionths of a point.
 pub table last_place(places: Places) -> Int {
@@ -279,4 +285,48 @@ fn squared_error(shares: Shares, figures: Figures, unit: Int) -> Int {
   }
 
   total
+}
+
+// How many places a search's chance is shown with: those asked for, up to the four that it has, or
+// more if the target needs them.
+pub fn search_chance_places(target: Target, places: Places) -> Places {
+  claim never panics
+  claim terminates
+  claim min(places, 4) <= result <= 4 and 100 * target.units % last_place(result) == 0
+  claim result == min(places, 4) or 100 * target.units % last_place(result - 1) != 0
+
+  for kept in places..full_search_places {
+    if 100 * target.units % last_place(kept) == 0 { return kept }
+  }
+
+  full_search_places
+}
+
+// This is only for showing a chance. The search compares a target with all four places.
+pub fn shortened_search_chance(
+  chance: SearchChance,
+  target: Target,
+  places: Places,
+) -> SearchChance {
+  proved require 0 <= chance <= 100
+
+  claim never panics
+  claim 0 <= result <= 100
+  claim (result >= target) == (chance >= target) and (result == 100) == (chance == 100)
+
+  // It's the nearest, unless the figure above is the target or 100. Then it's the one below.
+  spec unit = last_place(search_chance_places(target, places))
+  claim 100 * result.units % unit == 0
+  claim 2 * (100 * result.units - 100 * chance.units).abs() <= unit
+    or (result < chance
+      and (100 * result.units + unit == 100 * target.units
+        or 100 * result.units + unit == 100_000_000))
+
+  kept = search_chance_places(target, places)
+  nearest = chance.round(kept, :half_even) else panic("a percentage is small")
+  if chance < target <= nearest or chance < 100 <= nearest {
+    chance.round(kept, :floor) else panic("a percentage is small")
+  } else {
+    nearest
+  }
 }

@@ -4,7 +4,9 @@ import ./battle { Army, Battle, Force, Rules, Terrain }
 import ./chances { Chances }
 import ./losses { Losses }
 import ./odds { Odds }
-import ./places { Places, full_places, last_place }
+import ./places {
+  Places, SearchChance, full_places, last_place, search_chance_places, shortened_search_chance,
+}
 import ./reinforce
 
 // A sender's address can be forged, so a large reply to a small datagram could flood a stranger.
@@ -39,7 +41,7 @@ fn Question.battle(self) -> Battle {
 }
 
 data BothLosses is Json { attacker: Losses, defender: Losses }
-data Reinforcement is Json { status: reinforce.Status, added: Int, chance: reinforce.Target }
+data Reinforcement is Json { status: reinforce.Status, added: Int, chance: SearchChance }
 data Answer is Json { id: Int?, reinforce: Reinforcement?, chances: Chances, losses: BothLosses }
 
 // A Decimal is always written with all of its places, so a shortened answer is put together here.
@@ -55,7 +57,7 @@ fn Answer.written_for(self, question: Question) -> Text {
   if @id is some(id) { reply = reply.int("id", id) }
   if @reinforce is some(told) {
     request = question.reinforce else never
-    kept = reinforce.chance_places(request.target, places)
+    kept = search_chance_places(request.target, places)
     members = json.object()
       .text("status", told.status.name)
       .int("added", told.added)
@@ -154,7 +156,7 @@ fn answer(question: Question) -> Answer {
         and reports(result, found.odds, question.places)
         and result.reinforce is some(told)
         and (told.status, told.added) == (found.status, found.added)
-        and told.chance == reinforce.shortened(found.chance, request.target, question.places)
+        and told.chance == shortened_search_chance(found.chance, request.target, question.places)
     } else {
       reinforce.search(question.battle(), request, question.work_limit) fails
     }
@@ -176,7 +178,7 @@ fn answer(question: Question) -> Answer {
   request = question.reinforce
     else return report(question, none, Odds.of(question.battle(), question.work_limit))
   found = reinforce.search(question.battle(), request, question.work_limit)
-  chance = reinforce.shortened(found.chance, request.target, question.places)
+  chance = shortened_search_chance(found.chance, request.target, question.places)
   report(question, Reinforcement { status: found.status, added: found.added, chance }, found.odds)
 }
 

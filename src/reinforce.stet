@@ -5,20 +5,14 @@ import ./battle { Army, Battle, Count, Force, Kind, Name, Side, max_force_health
 import ./chances { Chances, Points }
 import ./effort { max_round_work }
 import ./odds { Odds, are_mirrored, are_swapped_battles }
-import ./places { Places, last_place }
+import ./places { SearchChance, Target }
 
 part proofs/reinforce
-
-// It has fewer places than the chances that are added up for it, so that their rounding can't make
-// 1/3 + 1/6 miss a target of 50.
-pub type Target = Decimal(4)
-const target_places = 4
-pub type TargetPercent = Target where 0 <= it <= 100
 
 pub data Request is Json {
   side: Side,
   unit: Name,  // A kind that the side lists, perhaps with a count of 0.
-  target: TargetPercent,
+  target: Target,
   max_added: Count = max_force_health,
 }
 
@@ -26,7 +20,7 @@ pub type Status = reached | out_of_reach | unresolved
 
 // `added` is the last number that was tried, and the chance and the odds are for that. `work` is
 // for all of the tries.
-pub data Finding { status: Status, added: Int, chance: Target, odds: Odds, work: Int }
+pub data Finding { status: Status, added: Int, chance: SearchChance, odds: Odds, work: Int }
 
 pub data UnclearUnit {}
 
@@ -65,53 +59,13 @@ fn holding_chance(odds: Odds, side: Side) -> Points {
   }
 }
 
-fn rounded(chance: Points) -> Target {
+fn rounded(chance: Points) -> SearchChance {
   proved require 0 <= chance <= 100
 
   claim never panics
   claim (100 * result.units - chance.units).abs() <= 50
 
-  Target.from_decimal(chance, :half_even) else panic("a percentage is small")
-}
-
-// How many places a search's chance is shown with: those asked for, up to the four that it has, or
-// more if the target needs them.
-pub fn chance_places(target: TargetPercent, places: Places) -> Places {
-  claim never panics
-  claim terminates
-  claim min(places, 4) <= result <= 4 and 100 * target.units % last_place(result) == 0
-  claim result == min(places, 4) or 100 * target.units % last_place(result - 1) != 0
-
-  for kept in places..target_places {
-    if 100 * target.units % last_place(kept) == 0 { return kept }
-  }
-
-  target_places
-}
-
-// This is only for showing a chance. The search compares a target with all four places.
-pub fn shortened(chance: Target, target: TargetPercent, places: Places) -> Target {
-  proved require 0 <= chance <= 100
-
-  claim never panics
-  claim 0 <= result <= 100
-  claim (result >= target) == (chance >= target) and (result == 100) == (chance == 100)
-
-  // It's the nearest, unless the figure above is the target or 100. Then it's the one below.
-  spec unit = last_place(chance_places(target, places))
-  claim 100 * result.units % unit == 0
-  claim 2 * (100 * result.units - 100 * chance.units).abs() <= unit
-    or (result < chance
-      and (100 * result.units + unit == 100 * target.units
-        or 100 * result.units + unit == 100_000_000))
-
-  kept = chance_places(target, places)
-  nearest = chance.round(kept, :half_even) else panic("a percentage is small")
-  if chance < target <= nearest or chance < 100 <= nearest {
-    chance.round(kept, :floor) else panic("a percentage is small")
-  } else {
-    nearest
-  }
+  SearchChance.from_decimal(chance, :half_even) else panic("a percentage is small")
 }
 
 // Whether the target would be missed even if all that's unresolved went the side's way.

@@ -2,7 +2,7 @@ import ./battle { Flee, Kind, Rules }
 import ./model
 import ./samples { army, orc, plenty_of_work, small_battle, troll, versus }
 
-fn orcs_for(target: TargetPercent) -> Request { Request { side: :attacker, unit: "orc", target } }
+fn orcs_for(target: Target) -> Request { Request { side: :attacker, unit: "orc", target } }
 
 fn outcome(battle: Battle, request: Request, work_limit: Size = plenty_of_work) -> (Status, Int) {
   found = search(battle, request, work_limit)
@@ -92,7 +92,7 @@ test "the number found is the first that a plain model accepts" (
   request = Request {
     side,
     unit: units[kind].name,
-    target: Target.units(target * 10_000),
+    target: SearchChance.units(target * 10_000),
     max_added: 3,
   }
 
@@ -121,7 +121,7 @@ test "the number found is the first that a plain model accepts" (
 test "a search that's fully worked out finds the same, for the same work, at a higher limit" (
   seed: u32,
   side: Side,
-  target: TargetPercent,
+  target: Target,
 ) {
   set_time_limit(120s)
   battle = small_battle(seed)

@@ -3,8 +3,9 @@
 import json { Json }
 import ../chances { Chances }
 import ../losses { Losses }
+import ../places { SearchChance }
 import ../protocol
-import ../reinforce { Status, Target }
+import ../reinforce { Status }
 
 // A question's members, under README.md's names. The nested ones are given as JSON without their
 // braces, so that a test can send what the server's own types couldn't hold. Whatever is none or
@@ -90,7 +91,7 @@ fn object(members: [Text]) -> Text { "\{{listed(members)}}" }
 
 // What an editor reads from a reply.
 pub data Reply is Json { id: Int?, reinforce: Found?, chances: Chances, losses: BothLosses }
-pub data Found is Json { status: Status, added: Int, chance: Target }
+pub data Found is Json { status: Status, added: Int, chance: SearchChance }
 pub data BothLosses is Json { attacker: Losses, defender: Losses }
 data Refusal is Json { id: Int?, error: Text, message: Text }
 

@@ -1,6 +1,7 @@
 // Generated questions, for the tests of what holds for every reply.
 import ../battle { Battle, Flee, Ground, Kind, Rules, Side }
-import ../reinforce { Request, TargetPercent }
+import ../places { Target }
+import ../reinforce { Request }
 import ../samples { large_battle, small_battle }
 import ./asking { Query, listed, nested, number, unit }
 
@@ -17,7 +18,7 @@ pub table Haste | work_limit: Int {
   patient       | 100_000
 }
 
-pub data Wish { side: Side, kind: u8, target: TargetPercent, max_added: u8 }
+pub data Wish { side: Side, kind: u8, target: Target, max_added: u8 }
 
 pub fn Draw.battle(self) -> Battle {
   small = small_battle(@seed)

@@ -2,8 +2,8 @@
 import decimal
 import json
 import ../battle { Side }
-import ../places { Places }
-import ../reinforce { Request, Target }
+import ../places { Places, SearchChance }
+import ../reinforce { Request }
 import ../samples { small_battle }
 import ./asking {
   Found, Query, archers_for_ogres, duel, dummy, more_orcs_for, one_round, read_answer, unit,
@@ -67,12 +67,12 @@ test "a search's chance isn't rounded up to 100" {
 }
 
 // README.md's rule for a search's chance.
-fn expect_shortened_chance(reply: Str, chance: Target, target: Target, places: Places) {
+fn expect_shortened_chance(reply: Str, chance: SearchChance, target: SearchChance, places: Places) {
   needed = "{target}".without_trailing_zeros().cut('.').1?.size else 0
   kept = max(min(places, 4), needed)
   var expected = chance.round(kept, :half_even) else never
   if (expected >= target and chance < target) or (expected == 100 and chance != 100) {
-    expected -= Target.units(10.pow(4 - kept))
+    expected -= SearchChance.units(10.pow(4 - kept))
   }
 
   written = json.parse(reply).at("reinforce").at("chance").json()
