@@ -7,7 +7,7 @@ import ./effort { max_round_work }
 import ./odds { Odds, are_mirrored, are_swapped_battles }
 import ./places { SearchChance, Target }
 
-part proofs/reinforce
+part specs/reinforce, proofs/reinforce
 
 pub data Request is Json {
   side: Side,
@@ -27,109 +27,6 @@ pub data UnclearUnit {}
 // Each try gets the whole work limit, so that its odds are the same as if they'd been asked for
 // alone. No more tries begin once they've used this many times that limit.
 const work_limits_in_a_search = 10
-
-fn army_on(battle: Battle, side: Side) -> read Army {
-  if side is :attacker { battle.attacker } else { battle.defender }
-}
-
-// Whether the force can take this many more of the kind at this place in its list.
-spec fn has_room(force: Force, kind: Int, added: Int) -> Bool {
-  force.units.get(kind) is some(listed)
-    and 0 <= added
-    and force.units.sum(each => each.count * each.health) + added * listed.health
-      <= max_force_health
-}
-
-fn reinforced(battle: Battle, side: Side, kind: Int, added: Int) -> Battle {
-  proved require has_room(army_on(battle, side).force, kind, added)
-
-  claim never panics
-
-  var larger = copy battle
-  edit army = if side is :attacker { larger.attacker } else { larger.defender }
-  army.force.units[kind].count += added
-  larger
-}
-
-// The chance that the side destroys the enemy or drives it off, and is still there itself.
-fn holding_chance(odds: Odds, side: Side) -> Points {
-  match side {
-    :attacker => odds.chances.attacker_victory + odds.chances.defender_retreat
-    :defender => odds.chances.defender_victory + odds.chances.attacker_retreat
-  }
-}
-
-fn rounded(chance: Points) -> SearchChance {
-  proved require 0 <= chance <= 100
-
-  claim never panics
-  claim (100 * result.units - chance.units).abs() <= 50
-
-  SearchChance.from_decimal(chance, :half_even) else panic("a percentage is small")
-}
-
-// Whether the target would be missed even if all that's unresolved went the side's way.
-fn falls_short(odds: Odds, request: Request) -> Bool {
-  rounded(holding_chance(odds, request.side) + odds.chances.unresolved) < request.target
-}
-
-// What follows says what a request means, without the functions that the search uses.
-pub spec fn units_asked_of(battle: Battle, request: Request) -> [Kind] {
-  match request.side {
-    :attacker => battle.attacker.force.units
-    :defender => battle.defender.force.units
-  }
-}
-
-// Whether `larger` is the battle with this many more of the unit that's named, on the side that's
-// named, and with nothing else changed.
-pub spec fn is_reinforced(battle: Battle, larger: Battle, request: Request, added: Int) -> Bool {
-  larger.rules == battle.rules and match request.side {
-    :attacker => larger.defender == battle.defender
-      and has_more(battle.attacker, larger.attacker, request.unit, added)
-    :defender => larger.attacker == battle.attacker
-      and has_more(battle.defender, larger.defender, request.unit, added)
-  }
-}
-
-spec fn has_more(before: Army, after: Army, unit: Name, added: Int) -> Bool {
-  after.ground == before.ground
-    and after.force.flee == before.force.flee
-    and after.force.units.size == before.force.units.size
-    and every at, kind in before.force.units {
-      is_same_but_for(kind, after.force.units[at], if kind.name == unit { added } else { 0 })
-    }
-}
-
-spec fn is_same_but_for(before: Kind, after: Kind, added: Int) -> Bool {
-  after.count == before.count + added and Kind { ..after, count: before.count } == before
-}
-
-// In millionths of a point.
-pub spec fn own_chance(chances: Chances, side: Side) -> Int {
-  match side {
-    :attacker => chances.attacker_victory.units + chances.defender_retreat.units
-    :defender => chances.defender_victory.units + chances.attacker_retreat.units
-  }
-}
-
-// The target is missed even if all that's unresolved goes the side's way.
-pub spec fn surely_misses(chances: Chances, request: Request) -> Bool {
-  own_chance(chances, request.side) + chances.unresolved.units <= 100 * request.target.units - 50
-}
-
-pub spec fn could_reach(chances: Chances, request: Request) -> Bool {
-  own_chance(chances, request.side) + chances.unresolved.units >= 100 * request.target.units - 50
-}
-
-// One more of the unit would be over `max_added`, or over the 100 health that a force may have.
-pub spec fn is_the_most(battle: Battle, request: Request, added: Int) -> Bool {
-  units = units_asked_of(battle, request)
-  health = units.sum(kind => kind.count * kind.health)
-  added == request.max_added or any kind in units {
-    kind.name == request.unit and health + (added + 1) * kind.health > 100
-  }
-}
 
 // Fails unless the side has exactly one kind of unit with the name that's asked for.
 pub fn search(battle: Battle, request: Request, work_limit: Size) -> Finding {
@@ -178,20 +75,6 @@ pub fn search(battle: Battle, request: Request, work_limit: Size) -> Finding {
   if force.units.count(listed => listed.name == request.unit) > 1 { fail UnclearUnit {} }
   room = (max_force_health - force.health()) / force.units[kind].health
   try_in_turn(battle, request, kind, min(request.max_added, room), work_limit)
-}
-
-// The work of the first so many tries.
-spec fn work_of(tries: Int, battle: Battle, side: Side, kind: Int, work_limit: Size) -> Int {
-  if tries <= 0 or not has_room(army_on(battle, side).force, kind, tries - 1) { return 0 }
-  work_of(tries - 1, battle, side, kind, work_limit)
-    + (work_of_try(tries - 1, battle, side, kind, work_limit) else 0)
-}
-
-// Only proofs use this. To them it's none if the call runs out of memory.
-fn work_of_try(added: Int, battle: Battle, side: Side, kind: Int, work_limit: Size) -> Int? {
-  proved require has_room(army_on(battle, side).force, kind, added)
-
-  Odds.of(reinforced(battle, side, kind, added), work_limit).work
 }
 
 // More units can make things worse, as when their deaths make the rest flee. So no number can be
@@ -263,32 +146,39 @@ fn try_in_turn(
   }
 }
 
-pub spec fn are_swapped_requests(a: Request, b: Request) -> Bool {
-  Request { ..a, side: b.side } == b and a.side != b.side
+fn army_on(battle: Battle, side: Side) -> read Army {
+  if side is :attacker { battle.attacker } else { battle.defender }
 }
 
-pub spec fn are_mirrored_findings(a: Finding, b: Finding) -> Bool {
-  a.status == b.status
-    and a.added == b.added
-    and a.chance == b.chance
-    and are_mirrored(a.odds, b.odds)
+fn reinforced(battle: Battle, side: Side, kind: Int, added: Int) -> Battle {
+  proved require has_room(army_on(battle, side).force, kind, added)
+
+  claim never panics
+
+  var larger = copy battle
+  edit army = if side is :attacker { larger.attacker } else { larger.defender }
+  army.force.units[kind].count += added
+  larger
 }
 
-pub proof fn swapping_the_sides_swaps_the_search(
-  a: Battle,
-  a_request: Request,
-  b: Battle,
-  b_request: Request,
-  work_limit: Size,
-) {
-  require are_swapped_battles(a, b), are_swapped_requests(a_request, b_request)
-
-  claim if search(a, a_request, work_limit) returns a_found {
-    if search(b, b_request, work_limit) returns b_found { are_mirrored_findings(a_found, b_found) }
+// The chance that the side destroys the enemy or drives it off, and is still there itself.
+fn holding_chance(odds: Odds, side: Side) -> Points {
+  match side {
+    :attacker => odds.chances.attacker_victory + odds.chances.defender_retreat
+    :defender => odds.chances.defender_victory + odds.chances.attacker_retreat
   }
+}
 
-  force = army_on(a, a_request.side).force
-  kind = force.units.find_where(listed => listed.name == a_request.unit) else return
-  room = (max_force_health - force.health()) / force.units[kind].health
-  same_tries_end_alike(a, a_request, b, b_request, kind, min(a_request.max_added, room), work_limit)
+fn rounded(chance: Points) -> SearchChance {
+  proved require 0 <= chance <= 100
+
+  claim never panics
+  claim (100 * result.units - chance.units).abs() <= 50
+
+  SearchChance.from_decimal(chance, :half_even) else panic("a percentage is small")
+}
+
+// Whether the target would be missed even if all that's unresolved went the side's way.
+fn falls_short(odds: Odds, request: Request) -> Bool {
+  rounded(holding_chance(odds, request.side) + odds.chances.unresolved) < request.target
 }
