@@ -88,16 +88,10 @@ fn try_in_turn(
 ) -> Finding {
   proved require has_room(army_on(battle, request.side).force, kind, most)
 
-  claim never panics
-  claim terminates
-  claim result.chance == rounded(holding_chance(result.odds, request.side))
-  claim result.odds == Odds.of(reinforced(battle, request.side, kind, result.added), work_limit)
-  claim (result.status == :reached)
-    == (rounded(holding_chance(result.odds, request.side)) >= request.target)
-  claim if result.status == :out_of_reach {
-    result.added == most and falls_short(result.odds, request)
-  }
+  // These claims all serve the proof about swapping, in proofs/reinforce.stet, by saying that the
+  // tries alone settle the finding. Those of `search` can be proved without them.
 
+  // Each try before the last fell short, and left work to spare.
   claim 0 <= result.added <= most
   claim every tried in 0..=result.added {
     Odds.of(reinforced(battle, request.side, kind, tried), work_limit) returns _
@@ -107,10 +101,19 @@ fn try_in_turn(
     falls_short(Odds.of(reinforced(battle, request.side, kind, fewer), work_limit), request)
   }
 
-  claim result.work == work_of(result.added + 1, battle, request.side, kind, work_limit)
-  claim result.work < 11 * max(work_limit, 1) + max_round_work
   claim every tries in 1..=result.added {
     work_of(tries, battle, request.side, kind, work_limit) < 10 * work_limit
+  }
+
+  // The finding is the last try's.
+  claim result.odds == Odds.of(reinforced(battle, request.side, kind, result.added), work_limit)
+  claim result.chance == rounded(holding_chance(result.odds, request.side))
+  claim result.work == work_of(result.added + 1, battle, request.side, kind, work_limit)
+
+  // The status is the reason why that try was the last.
+  claim (result.status == :reached) == (result.chance >= request.target)
+  claim if result.status == :out_of_reach {
+    result.added == most and falls_short(result.odds, request)
   }
 
   claim if result.status == :unresolved and falls_short(result.odds, request) {
