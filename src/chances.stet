@@ -30,7 +30,7 @@ pub type Chances {
   claim (@attacker_victory + @defender_victory).units % step == 0
   claim (@attacker_retreat + @defender_retreat).units % step == 0
 
-pub Chances is Json
+pub Chances is Json  // Tests read replies with this. The server writes them by written.stet.
 
 pub fn Chances.get(self, outcome: Outcome) -> Percent {
   match outcome {

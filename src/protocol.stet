@@ -8,6 +8,7 @@ import ./places {
   Places, SearchChance, full_places, last_place, search_chance_places, shortened_search_chance,
 }
 import ./reinforce
+import ./written { WrittenChances, WrittenSearchChance }
 
 // A sender's address can be forged, so a large reply to a small datagram could flood a stranger.
 const max_amplification = 4
@@ -41,45 +42,14 @@ fn Question.battle(self) -> Battle {
 }
 
 data BothLosses is Json { attacker: Losses, defender: Losses }
-data Reinforcement is Json { status: reinforce.Status, added: Int, chance: SearchChance }
-data Answer is Json { id: Int?, reinforce: Reinforcement?, chances: Chances, losses: BothLosses }
+data Reinforcement is Json { status: reinforce.Status, added: Int, chance: WrittenSearchChance }
 
-// A Decimal is always written with all of its places, so a shortened answer is put together here.
-fn Answer.written_for(self, question: Question) -> Text {
-  proved require (@reinforce is none) == (question.reinforce is none)
-
-  claim if question.places == 6 { result == json.encode(self) }
-
-  places = question.places
-  if places == full_places { return json.encode(self) }
-
-  var reply = json.object()
-  if @id is some(id) { reply = reply.int("id", id) }
-  if @reinforce is some(told) {
-    request = question.reinforce else never
-    kept = search_chance_places(request.target, places)
-    members = json.object()
-      .text("status", told.status.name)
-      .int("added", told.added)
-      .decimal("chance", 100 * told.chance.units / last_place(kept), kept)
-    reply = reply.object("reinforce", members)
-  }
-
-  var members = json.object()
-  for (name, chance) in [
-    ("attacker_victory", @chances.attacker_victory),
-    ("defender_victory", @chances.defender_victory),
-    ("attacker_retreat", @chances.attacker_retreat),
-    ("defender_retreat", @chances.defender_retreat),
-    ("both_retreat", @chances.both_retreat),
-    ("both_destroyed", @chances.both_destroyed),
-    ("stalemate", @chances.stalemate),
-    ("unresolved", @chances.unresolved),
-  ] {
-    members = members.decimal(name, chance.units / last_place(places), places)
-  }
-
-  reply.object("chances", members).put("losses", @losses).finish()
+// Its JSON is the reply, at any number of places.
+data Answer is Json {
+  id: Int?,
+  reinforce: Reinforcement?,
+  chances: WrittenChances,
+  losses: BothLosses,
 }
 
 type ErrorCode = bad_question | busy
@@ -94,13 +64,13 @@ pub fn reply_to(datagram: [u8]) -> Text? uses nothing {
   // A question that has an answer is sent that answer, and nothing else.
   claim if json.decode_strict<Question>(datagram) returns question {
     if answer(question) returns answered {
-      answered.written_for(question).size > max_amplification * datagram.size
-        or result == answered.written_for(question)
+      json.encode(answered).size > max_amplification * datagram.size
+        or result == json.encode(answered)
     }
   }
 
   respond(datagram, question => {
-    answer(question).written_for(question) catch reinforce.UnclearUnit {} {
+    json.encode(answer(question)) catch reinforce.UnclearUnit {} {
       message = `"reinforce.unit": must name exactly one of that side's kinds of unit`
       refuse(question.id, :bad_question, message)
     }
@@ -141,7 +111,8 @@ fn refuse_unread(datagram: [u8], problem: Str) -> Text? {
 }
 
 spec fn reports(answer: Answer, odds: Odds, places: Places) -> Bool {
-  answer.chances == odds.chances.shortened(places)
+  answer.chances.value == odds.chances.shortened(places)
+    and answer.chances.places == places
     and answer.losses.attacker == odds.attacker_losses
     and answer.losses.defender == odds.defender_losses
 }
@@ -156,7 +127,9 @@ fn answer(question: Question) -> Answer {
         and reports(result, found.odds, question.places)
         and result.reinforce is some(told)
         and (told.status, told.added) == (found.status, found.added)
-        and told.chance == shortened_search_chance(found.chance, request.target, question.places)
+        and told.chance.value
+          == shortened_search_chance(found.chance, request.target, question.places)
+        and told.chance.places == search_chance_places(request.target, question.places)
     } else {
       reinforce.search(question.battle(), request, question.work_limit) fails
     }
@@ -169,22 +142,30 @@ fn answer(question: Question) -> Answer {
   // The chance that's shown agrees with the status, and is 100 only if it would reach that target.
   claim if succeeds and question.reinforce is some(request) {
     result.reinforce is some(told)
-      and (told.chance >= request.target) == (told.status == :reached)
+      and (told.chance.value >= request.target) == (told.status == :reached)
       and reinforce.search(question.battle(), request, question.work_limit) returns found
-      and (told.chance < 100
+      and (told.chance.value < 100
         or reinforce.own_chance(found.odds.chances, request.side) >= 99_999_950)
   }
 
   request = question.reinforce
     else return report(question, none, Odds.of(question.battle(), question.work_limit))
   found = reinforce.search(question.battle(), request, question.work_limit)
-  chance = shortened_search_chance(found.chance, request.target, question.places)
+  chance = WrittenSearchChance {
+    value: shortened_search_chance(found.chance, request.target, question.places),
+    places: search_chance_places(request.target, question.places),
+  }
+
   report(question, Reinforcement { status: found.status, added: found.added, chance }, found.odds)
 }
 
 fn report(question: Question, reinforcement: Reinforcement?, odds: Odds) -> Answer {
   losses = BothLosses { attacker: odds.attacker_losses, defender: odds.defender_losses }
-  chances = odds.chances.shortened(question.places)
+  chances = WrittenChances {
+    value: odds.chances.shortened(question.places),
+    places: question.places,
+  }
+
   Answer { id: question.id, reinforce: reinforcement, chances, losses }
 }
 
@@ -208,7 +189,8 @@ spec fn are_swapped_questions(a: Question, b: Question) -> Bool {
 }
 
 spec fn are_mirrored_answers(a: Answer, b: Answer) -> Bool {
-  odds.are_mirrored_chances(a.chances, b.chances)
+  odds.are_mirrored_chances(a.chances.value, b.chances.value)
+    and a.chances.places == b.chances.places
     and a.losses.attacker == b.losses.defender
     and a.losses.defender == b.losses.attacker
     and a.reinforce == b.reinforce

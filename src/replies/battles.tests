@@ -1,6 +1,6 @@
 // The odds and losses of battles with plain weapons, and what the work limit does to them.
 import json
-import ./asking { Query, Reply, duel, even_battle, one_round, unit }
+import ./asking { Query, Reply, duel, even_battle, one_round, read_answer, unit }
 import ./draws { Draw }
 
 test "a question is answered" {
@@ -26,6 +26,12 @@ test "the chances that are sent are eight numbers that total exactly 100" (draw:
   }
 
   expect millionths.size == 8 and millionths.sum() == 100_000_000
+}
+
+test "at six places, a reply has just the text that plain Decimals would give it" (draw: Draw) {
+  set_time_limit(120s)
+  text = draw.query().reply()
+  expect json.encode(read_answer(text)) == text
 }
 
 test "each side gets its own terrain" {
