@@ -1,4 +1,4 @@
-// How a question is read. The tests of whole replies are in replies/.
+// How a question is read. The tests of what it gets in reply are in replies/.
 import ./replies/asking { reply }
 import ./replies/draws { Draw }
 
