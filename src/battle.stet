@@ -140,37 +140,6 @@ pub fn Army.holding_faces(self, die: Faces, survivors: Count) -> Int {
   faces_up_to(die, @force.flee.morale + @ground.morale)
 }
 
-// All that a kind says, in a form that can be sorted. An optional can't be, so 0 stands for none.
-data KindKey { name: Name, unit: [Int; 6], weapon: [Int; 5] }
-
-fn Kind.key(self) -> KindKey {
-  KindKey {
-    name: @name,
-    unit: [@count, @hit_on, @dice, @health, @armor, @pierce],
-    weapon: [@damage, @reroll, @critical?.on else 0, @critical?.damage else 0, @range],
-  }
-}
-
-fn Army.key(self) -> (List<KindKey>, Flee, Ground) {
-  (@force.units.map(kind => kind.key()), @force.flee, @ground)
-}
-
-KindKey is Ordered
-Flee is Ordered
-Ground is Ordered
-
-// The order means nothing, but lets a battle and its mirror image agree on which army comes first.
-// Changing it would move the last digits of some answers.
-pub fn Army.is_before(self, other: Army) -> Bool { @key() < other.key() }
-
-pub proof fn one_army_comes_first(a: Army, b: Army) {
-  require a != b
-
-  claim a.is_before(b) != b.is_before(a)
-
-  prove if a.key() == b.key() { a.force.units == b.force.units }
-}
-
 pub type Side = attacker | defender
 
 pub fn Side.other(self) -> Side {

@@ -1,5 +1,6 @@
 // Works out a battle's odds, in a way that can't depend on which army is called the attacker.
-import ./battle { Battle, Rules, Side, one_army_comes_first }
+import ./army_order { is_before, one_army_comes_first }
+import ./battle { Battle, Rules, Side }
 import ./chances { Chances }
 import ./losses { Losses }
 import ./rounds
@@ -45,7 +46,7 @@ pub fn Odds.of(battle: Battle, work_limit: Size) -> Odds {
 }
 
 fn attacker_leads(battle: Battle) -> Bool {
-  side = battle.rules.first_strike else return battle.attacker.is_before(battle.defender)
+  side = battle.rules.first_strike else return is_before(battle.attacker, battle.defender)
   side == :attacker
 }
 
