@@ -31,7 +31,15 @@ spec fn stay_within_target(blows: [Blow]) -> Bool {
 // Adds a die, which strikes `blows[n]` once n wounds have been dealt. That can vary because a unit
 // that dies exposes the next one's armor, and a wounded one has less health to lose. The list ends
 // with the target's health.
-fn Volley.add_die(edit self, blows: [Blow]) {
+fn Volley.add_die(edit self, blows: [Blow], are_plain: Bool) {
+  proved require @exactly.size <= blows.size + 1, stay_within_target(blows)
+
+  // A die is plain if its every blow deals one wound. Both ways then give the same volley, but the
+  // plain one is twice as fast, and some searches spend most of their time here.
+  if are_plain { @add_plain_die(blows) } else { @add_any_die(blows) }
+}
+
+fn Volley.add_any_die(edit self, blows: [Blow]) {
   proved require @exactly.size <= blows.size + 1, stay_within_target(blows)
 
   claim never panics
@@ -47,7 +55,6 @@ fn Volley.add_die(edit self, blows: [Blow]) {
   }
 }
 
-// The same, at twice the speed, for a die whose every blow deals one wound.
 fn Volley.add_plain_die(edit self, blows: [Blow]) {
   proved require @exactly.size <= blows.size + 1
 
@@ -146,43 +153,33 @@ fn blows_of(die: Faces, kind: Kind, hit_bonus: Bonus, target: Army) -> List<Blow
 }
 
 // Adds a volley for each of these units, which is the one before it and then that unit's dice.
-fn add_units(
-  edit by_survivors: List<Volley>,
-  count: Count,
-  dice: Dice,
-  blows: [Blow],
-  target: ProofOnly<Force>,
-  wounds: Size,
-) {
+fn add_units(edit by_survivors: List<Volley>, count: Count, dice: Dice, blows: [Blow]) {
   proved require by_survivors.size >= 1, stay_within_target(blows)
   proved require every volley in by_survivors { volley.exactly.size <= blows.size + 1 }
-  proved require kill_at_most_one(blows, target, wounds)
 
   claim never panics
   claim by_survivors.size == (old by_survivors).size + count
   claim every volley in by_survivors { volley.exactly.size <= blows.size + 1 }
 
-  // Each die that's added can kill one more unit, at most.
+  // Each die that's added goes at most one blow further.
   spec before = (old by_survivors).size
+  spec first_size = (old by_survivors)[before - 1].exactly.size
   claim every at in 0..before { by_survivors[at] == (old by_survivors)[at] }
   claim every at in before..by_survivors.size {
-    by_survivors[at].most_killed(target, wounds)
-      <= (old by_survivors)[before - 1].most_killed(target, wounds) + (at - before + 1) * dice
+    is_within_blows(by_survivors[at].exactly.size, first_size, (at - before + 1) * dice, blows)
   }
 
-  is_plain = blows.all(blow => blow.damage == 1 and blow.critical_damage == 1)
+  // Every unit strikes the same blows, so they're looked through just once.
+  are_plain = blows.all(blow => blow.damage == 1 and blow.critical_damage == 1)
   var volley = copy by_survivors[by_survivors.size - 1]
-  spec killed = volley.most_killed(target, wounds)
   for units in 0..count {
     invariant by_survivors.size == before + units
-    invariant volley.most_killed(target, wounds) <= killed + units * dice
+    invariant is_within_blows(volley.exactly.size, first_size, units * dice, blows)
 
     for rolled in 0..dice {
-      invariant volley.most_killed(target, wounds) <= killed + units * dice + rolled
+      invariant is_within_blows(volley.exactly.size, first_size, units * dice + rolled, blows)
 
-      spec earlier = volley
-      if is_plain { volley.add_plain_die(blows) } else { volley.add_die(blows) }
-      proof one_die_kills_at_most_one(earlier, volley, blows, target, wounds)
+      volley.add_die(blows, are_plain)
     }
 
     by_survivors.push(volley)
@@ -240,17 +237,11 @@ pub fn Volleys.new(die: Faces, shooter: Army, target: Army, distance: Distance =
     blows = blows_of(die, kind, shooter.ground.hit, target)
     for target_wounds, edit by_survivors in by_target_wounds {
       spec behind = by_survivors
-      add_units(
-        edit by_survivors,
-        kind.count,
-        kind.dice_at(distance),
-        blows[target_wounds..],
-        proof_only(target.force),
-        target_wounds,
-      )
+      add_units(edit by_survivors, kind.count, kind.dice_at(distance), blows[target_wounds..])
       proof one_more_kind(
         behind,
         by_survivors,
+        blows[target_wounds..],
         shooter.force.units[rank..],
         distance,
         target.force,

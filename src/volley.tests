@@ -114,7 +114,7 @@ test "the quick way to add a plain die gives just what the general way does" (
   var quick = Volley {}, general = Volley {}
   for _ in 0..dice {
     quick.add_plain_die(blows)
-    general.add_die(blows)
+    general.add_any_die(blows)
     expect quick == general
   }
 }

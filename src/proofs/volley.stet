@@ -41,6 +41,15 @@ spec fn is_within_a_blow(size: Int, earlier_size: Int, blows: [Blow]) -> Bool {
   }
 }
 
+// The same, for this many blows in a row.
+spec fn is_within_blows(size: Int, earlier_size: Int, dice: Int, blows: [Blow]) -> Bool {
+  if dice <= 0 { return size <= earlier_size }
+  any between: Int {
+    is_within_blows(between, earlier_size, dice - 1, blows)
+      and is_within_a_blow(size, between, blows)
+  }
+}
+
 proof fn more_wounds_kill_no_fewer(force: Force, fewer: Int, more: Int) {
   require fewer <= more
 
@@ -48,21 +57,64 @@ proof fn more_wounds_kill_no_fewer(force: Force, fewer: Int, more: Int) {
 }
 
 proof fn one_die_kills_at_most_one(
-  earlier: Volley,
-  later: Volley,
+  size: Int,
+  earlier_size: Int,
   blows: [Blow],
   target: Force,
   wounds: Int,
 ) {
-  require kill_at_most_one(blows, target, wounds)
-  require is_within_a_blow(later.exactly.size, earlier.exactly.size, blows)
+  require kill_at_most_one(blows, target, wounds), is_within_a_blow(size, earlier_size, blows)
 
-  claim later.most_killed(target, wounds) <= earlier.most_killed(target, wounds) + 1
+  claim target.dead(wounds + size - 1) <= target.dead(wounds + earlier_size - 1) + 1
 
-  prove every fewer: Int, more: Int {
-    if fewer <= more { target.dead(fewer) <= target.dead(more) }
+  if size <= earlier_size {
+    more_wounds_kill_no_fewer(target, wounds + size - 1, wounds + earlier_size - 1)
+  }
+
+  prove every dealt in 0..min(earlier_size, blows.size) {
+    size > dealt + blows[dealt].most_damage() + 1
+      or target.dead(wounds + size - 1) <= target.dead(wounds + earlier_size - 1) + 1
   } by {
-    if fewer <= more { more_wounds_kill_no_fewer(target, fewer, more) }
+    furthest = wounds + dealt + blows[dealt].most_damage()
+    if wounds + size - 1 <= furthest {
+      more_wounds_kill_no_fewer(target, wounds + size - 1, furthest)
+    }
+
+    more_wounds_kill_no_fewer(target, wounds + dealt, wounds + earlier_size - 1)
+  }
+}
+
+proof fn dice_kill_at_most_one_each(
+  size: Int,
+  earlier_size: Int,
+  dice: Int,
+  blows: [Blow],
+  target: Force,
+  wounds: Int,
+) {
+  require dice >= 0, kill_at_most_one(blows, target, wounds)
+  require is_within_blows(size, earlier_size, dice, blows)
+
+  decreases dice
+
+  claim target.dead(wounds + size - 1) <= target.dead(wounds + earlier_size - 1) + dice
+
+  if dice == 0 {
+    more_wounds_kill_no_fewer(target, wounds + size - 1, wounds + earlier_size - 1)
+    return
+  }
+
+  prove every between: Int {
+    if is_within_blows(between, earlier_size, dice - 1, blows)
+        and is_within_a_blow(size, between, blows) {
+      target.dead(wounds + size - 1) <= target.dead(wounds + earlier_size - 1) + dice
+    }
+  } by {
+    if is_within_blows(between, earlier_size, dice - 1, blows)
+        and is_within_a_blow(size, between, blows) {
+      dice_kill_at_most_one_each(between, earlier_size, dice - 1, blows, target, wounds)
+      one_die_kills_at_most_one(size, between, blows, target, wounds)
+    }
   }
 }
 
@@ -109,6 +161,7 @@ proof fn one_blow_kills_at_most_one(force: Force, rank: Int, wounds: Int, damage
 proof fn one_more_kind(
   behind: [Volley],
   all: [Volley],
+  blows: [Blow],
   shooters: [Kind],
   distance: Distance,
   target: Force,
@@ -119,11 +172,29 @@ proof fn one_more_kind(
     all.size >= behind.size
   require kill_no_more_than_their_dice(behind, shooters[1..], distance, target, wounds)
   require every at in 0..behind.size { all[at] == behind[at] }
+  require kill_at_most_one(blows, target, wounds)
+
+  spec first = behind[behind.size - 1]
+  spec dice = shooters[0].dice_at(distance)
+
   require every at in behind.size..all.size {
-    all[at].most_killed(target, wounds)
-      <= behind[behind.size - 1].most_killed(target, wounds)
-        + (at - behind.size + 1) * shooters[0].dice_at(distance)
+    is_within_blows(all[at].exactly.size, first.exactly.size, (at - behind.size + 1) * dice, blows)
   }
 
   claim kill_no_more_than_their_dice(all, shooters, distance, target, wounds)
+
+  prove every at in behind.size..all.size {
+    all[at].most_killed(target, wounds)
+      <= first.most_killed(target, wounds) + (at - behind.size + 1) * dice
+  } by {
+    rolled = (at - behind.size + 1) * dice
+    dice_kill_at_most_one_each(
+      all[at].exactly.size,
+      first.exactly.size,
+      rolled,
+      blows,
+      target,
+      wounds,
+    )
+  }
 }
