@@ -1,14 +1,21 @@
-// The most work that a round can take, which is how far a battle can run past its work limit.
+// Bounds the work of a round, and of closing in by one distance. Either may begin just short of the
+// work limit, and neither is interrupted, so the larger is how far a battle can run past it.
 import ./battle { max_force_health }
 
-pub const max_round_work = 27_063_253
+// The largest round, between two forces of 100 health. It takes 10,201 steps for its 101 × 101
+// positions, and 5,151 × 5,252 for the exchanges from them. Closing in takes at most 10,302,000,
+// to work out both sides' volleys again. README.md gives this number.
+pub const max_work_past_limit = 27_063_253
+
+claim max_work_past_limit == round_work(max_force_health, max_force_health)
 
 // Working out a force's volleys takes a step for each die, from each number of wounds that the
 // target may have, to each number that it may then reach.
 pub fn volleys_work(dice: Int, target_health: Int) -> Int {
   proved require 0 <= dice <= 10 * max_force_health, 0 <= target_health <= max_force_health
 
-  claim 0 <= result and 2 * result <= max_round_work
+  // Closing in may do this for both sides.
+  claim 0 <= result and 2 * result <= max_work_past_limit
 
   dice * ((target_health + 1) * (target_health + 2) / 2)
 }
@@ -50,5 +57,5 @@ pub proof fn all_cells(attacker: Int, defender: Int) {
 
   spec cells = (attacker + 1) * (defender + 1)
   claim cells + work_before(cells, attacker, defender) == round_work(attacker, defender)
-  claim round_work(attacker, defender) <= max_round_work
+  claim round_work(attacker, defender) <= max_work_past_limit
 }

@@ -4,7 +4,7 @@ import ./battle { Battle, Rules, Side }
 import ./chances { Chances }
 import ./losses { Losses }
 import ./rounds
-import ./effort { max_round_work }
+import ./effort { max_work_past_limit }
 
 pub data Odds { chances: Chances, attacker_losses: Losses, defender_losses: Losses, work: Int }
 
@@ -22,7 +22,7 @@ fn Odds.swapped(self) -> Odds {
 pub fn Odds.of(battle: Battle, work_limit: Size) -> Odds {
   claim never panics
   claim terminates
-  claim 0 <= result.work < max(work_limit, 1) + max_round_work
+  claim 0 <= result.work < max(work_limit, 1) + max_work_past_limit
   claim result.chances.unresolved == 0 or result.work >= work_limit
 
   // Unless nothing tells the armies apart, each gets just what the rounds gave it.

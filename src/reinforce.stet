@@ -3,7 +3,7 @@
 import json { Json }
 import ./battle { Army, Battle, Count, Force, Kind, Name, Side, max_force_health }
 import ./chances { Chances, Points }
-import ./effort { max_round_work }
+import ./effort { max_work_past_limit }
 import ./odds { Odds, are_mirrored, are_swapped_battles }
 import ./places { SearchChance, Target }
 
@@ -68,7 +68,7 @@ pub fn search(battle: Battle, request: Request, work_limit: Size) -> Finding {
     could_reach(result.odds.chances, request) or result.work >= 10 * work_limit
   }
 
-  claim if succeeds { result.work < 11 * max(work_limit, 1) + max_round_work }
+  claim if succeeds { result.work < 11 * max(work_limit, 1) + max_work_past_limit }
 
   force = army_on(battle, request.side).force
   kind = force.units.find_where(listed => listed.name == request.unit) else fail UnclearUnit {}

@@ -7,7 +7,7 @@ import ./mass { Mass, Splitter, certain, ratio, share }
 import ./tally { Outcome, Position, Tally }
 import ./volley { Volley, Volleys }
 import ./effort {
-  all_cells, exchange_work, max_round_work, next_cell, round_work, volleys_work, work_before,
+  all_cells, exchange_work, max_work_past_limit, next_cell, round_work, volleys_work, work_before,
 }
 
 // An army, with what can be worked out before its rounds at one distance.
@@ -39,7 +39,7 @@ fn Fighter.close_to(edit self, distance: Distance, die: Faces, army: Army, enemy
 
   claim never panics
   claim @health == army.force.health() and @volleys.target_health() == enemy.force.health()
-  claim 0 <= result and 2 * result <= max_round_work
+  claim 0 <= result and 2 * result <= max_work_past_limit
 
   dice = army.force.dice_at(distance)
   if dice == army.force.dice_at(distance + 1) { return 0 }
@@ -93,7 +93,7 @@ fn Field.close_in(edit self, battle: Battle) -> Int {
 
   claim never panics
   claim @is_for(battle)
-  claim 0 <= result <= max_round_work
+  claim 0 <= result <= max_work_past_limit
 
   Battle { attacker, defender, rules } = battle
   @distance -= 1
@@ -236,7 +236,7 @@ fn Field.play_round(self, edit grid: List<Mass>, is_last_round: Bool, edit tally
   claim never panics
   claim terminates
   claim grid.size == @cells() and @fits(tally)
-  claim @cells() <= result <= round_work(@attacker.health, @defender.health) <= max_round_work
+  claim @cells() <= result <= round_work(@attacker.health, @defender.health) <= max_work_past_limit
   claim tally.total() + grid.sum() == (old tally).total() + (old grid).sum()
   claim tally.get(:unresolved) == (old tally).get(:unresolved)
 
@@ -286,7 +286,7 @@ pub fn fight(battle: Battle, work_limit: Size) -> Fought {
 
   claim never panics
   claim terminates
-  claim 0 <= result.work < max(work_limit, 1) + max_round_work
+  claim 0 <= result.work < max(work_limit, 1) + max_work_past_limit
   claim result.tally.total() == certain
   claim result.tally.get(:unresolved) == 0 or result.work >= work_limit
 
