@@ -58,6 +58,4 @@ pub proof fn one_army_comes_first(a: Army, b: Army) {
   require a != b
 
   claim is_before(a, b) != is_before(b, a)
-
-  prove if army_key(a) == army_key(b) { a.force.units == b.force.units }
 }

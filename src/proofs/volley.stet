@@ -99,10 +99,7 @@ proof fn dice_kill_at_most_one_each(
 
   claim target.dead(wounds + size - 1) <= target.dead(wounds + earlier_size - 1) + dice
 
-  if dice == 0 {
-    more_wounds_kill_no_fewer(target, wounds + size - 1, wounds + earlier_size - 1)
-    return
-  }
+  if dice == 0 { return }
 
   prove every between: Int {
     if is_within_blows(between, earlier_size, dice - 1, blows)
