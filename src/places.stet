@@ -43,6 +43,11 @@ pub table rank(outcome: Outcome) -> Rank {
 const neutral_count = 4
 const unresolved = rank(:unresolved)
 
+claim every outcome: Outcome {
+  (rank(outcome) < neutral_count)
+    == (outcome is :unresolved | :stalemate | :both_destroyed | :both_retreat)
+}
+
 fn victories(figures: Figures) -> (Int, Int) {
   (figures[rank(:attacker_victory)], figures[rank(:defender_victory)])
 }
@@ -159,9 +164,10 @@ fn corrected(take shares: Shares, figures: Figures, unit: Int) -> Shares {
 }
 
 // The sides can't share an odd unit, so a neutral outcome gains it from them, or gives them one
-// more. A tie goes to the trade that's listed first.
+// more.
 data Trade { at: Rank, gain: Int } where at < neutral_count, -1 <= gain <= 1
 
+// Each neutral outcome gains 1 or loses 1. A tie goes to the trade that comes first.
 const trades =
   List.filled_by(2 * neutral_count, n => Trade { at: n / 2, gain: if n % 2 == 0 { 1 } else { -1 } })
 
@@ -182,8 +188,8 @@ fn nearest_with_equal_sides(shares: Shares, figures: Figures, unit: Int) -> Shar
   if shares[neutral_count..].sum() % 2 == 0 { return with_equal_sides(shares, no_trade) }
 
   // The nearest fair trade wins, and of two that are as near, the one that shows more unresolved.
-  fair_choices(shares, figures, unit)
-      .min_by(choice => (squared_error(choice, figures, unit), -choice[unresolved]))
+  choices = fair_choices(shares, figures, unit)
+  choices.min_by(choice => (squared_error(choice, figures, unit), -choice[unresolved]))
     else with_equal_sides(shares, cornered_trade(shares, figures, unit))
 }
 
